@@ -1,0 +1,73 @@
+// The squared sheet that a knot is laid out on.
+//
+// A painted square holds four stitches of ribbon, which make a diamond. They end at the middles of
+// the square's sides, which are the junctions. There they meet the stitches of the next square.
+//
+//     +   j   +   j   +
+//       /   \   /   \
+//     j   o   j   o   j      o is a square's center, + a corner and j a junction
+//       \   /   \   /
+//     +   j   +   j   +
+
+pub data Square { column: i32, row: i32 }
+
+// A center, a corner or a junction, in half squares. y grows downward.
+pub data Point { x: Int, y: Int }
+
+// The piece of ribbon in one quarter of a square.
+pub data Stitch { square: Square, is_right: Bool, is_lower: Bool }
+
+// A stitch and a way along it: toward the square's left or right side, or else its top or bottom.
+pub data Step { stitch: Stitch, is_sideways: Bool }
+
+pub fn Square.center(self) -> Point { Point { x: 2 * Int(@column) + 1, y: 2 * Int(@row) + 1 } }
+
+pub fn Square.stitches(self) -> [Stitch; 4] {
+  [
+    Stitch { square: self, is_right: false, is_lower: false },
+    Stitch { square: self, is_right: true, is_lower: false },
+    Stitch { square: self, is_right: false, is_lower: true },
+    Stitch { square: self, is_right: true, is_lower: true },
+  ]
+}
+
+// Returns none past the end of the sheet.
+pub fn Square.at(column: Int, row: Int) -> Square? {
+  Square { column: try i32.of(column), row: try i32.of(row) }
+}
+
+pub fn Point.moved(self, right: Int, down: Int) -> Point { Point { x: @x + right, y: @y + down } }
+
+pub fn Point.is_center(self) -> Bool { @x.floor_mod(2) == 1 and @y.floor_mod(2) == 1 }
+
+pub fn Point.is_junction(self) -> Bool { @x.floor_mod(2) != @y.floor_mod(2) }
+
+// A point between squares belongs to the one that's below it or on its right.
+pub fn Point.square(self) -> Square? { Square.at(@x.floor_div(2), @y.floor_div(2)) }
+
+// Which way this quarter lies from its square's center, as -1 or 1 for each of x and y.
+pub fn Stitch.outward(self) -> (Int, Int) {
+  (if @is_right { 1 } else { -1 }, if @is_lower { 1 } else { -1 })
+}
+
+// Whether it slopes like a backslash.
+pub fn Stitch.is_falling(self) -> Bool { @is_right != @is_lower }
+
+pub fn Step.reversed(self) -> Step { Step { stitch: @stitch, is_sideways: not @is_sideways } }
+
+// The junction that this step arrives at.
+pub fn Step.end(self) -> Point {
+  (right, down) = @stitch.outward()
+  center = @stitch.square.center()
+  if @is_sideways { center.moved(right, 0) } else { center.moved(0, down) }
+}
+
+// The square on the far side of that junction.
+pub fn Step.square_ahead(self) -> Square? {
+  (right, down) = @stitch.outward()
+  Square { column, row } = @stitch.square
+  if @is_sideways { Square.at(column + right, row) } else { Square.at(column, row + down) }
+}
+
+// Whether the ribbon is on top, if this step ends at a crossing.
+pub fn Step.passes_over(self) -> Bool { @is_sideways == @stitch.is_falling() }
