@@ -57,6 +57,22 @@ pub spec fn is_rewalled(before: Field, after: Field, at: Point) -> Bool {
   }
 }
 
+// Every stitch of the painted area, square by square in reading order.
+pub fn Field.stitches(self) -> List<Stitch> {
+  claim every stitch: Stitch { result.has(stitch) == @squares.has(stitch.square) }
+  claim terminates
+
+  squares = @squares.keys().sorted_by(square => (square.row, square.column))
+  var stitches = List<Stitch>()
+  for at, square in squares {
+    invariant every stitch: Stitch { stitches.has(stitch) == squares[..at].has(stitch.square) }
+
+    stitches.extend(square.stitches())
+  }
+
+  stitches
+}
+
 pub fn Field.has_ribbon(self, step: Step) -> Bool { @squares.has(step.stitch.square) }
 
 // What turns the ribbon at the end of this step, or none at a crossing. The edge of the painted
@@ -96,6 +112,12 @@ pub fn Field.next(self, step: Step) -> Step {
 // Each step of the path is the one that the ribbon takes after the last.
 pub spec fn is_path(field: Field, path: [Step]) -> Bool {
   every i in 1..path.size { path[i] == field.next(path[i - 1]) }
+}
+
+// A ribbon that's followed backward retraces its steps.
+pub proof fn runs_both_ways(field: Field, step: Step) {
+  require field.has_ribbon(step)
+  claim field.next(field.next(step).reversed()) == step.reversed()
 }
 
 // From one crossing to the next, past any number of walls, over and under change places.
