@@ -45,6 +45,29 @@ pub fn Point.is_junction(self) -> Bool { @x.floor_mod(2) != @y.floor_mod(2) }
 // A point between squares belongs to the one that's below it or on its right.
 pub fn Point.square(self) -> Square? { Square.at(@x.floor_div(2), @y.floor_div(2)) }
 
+// The four steps that end at a junction, whether or not their squares are painted.
+pub fn Point.arrivals(self) -> [Step; 4]? {
+  claim if result is some(steps) {
+    every step in steps { step.end() == self }
+  }
+
+  if not @is_junction() { return none }
+  (before, after) = (try @moved(-1, -1).square(), try @square())
+  is_sideways = @x.floor_mod(2) == 0
+  [
+    Step { stitch: Stitch { square: before, is_right: true, is_lower: true }, is_sideways },
+    Step {
+      stitch: Stitch { square: before, is_right: is_sideways, is_lower: not is_sideways },
+      is_sideways,
+    },
+    Step { stitch: Stitch { square: after, is_right: false, is_lower: false }, is_sideways },
+    Step {
+      stitch: Stitch { square: after, is_right: not is_sideways, is_lower: is_sideways },
+      is_sideways,
+    },
+  ]
+}
+
 // Which way this quarter lies from its square's center, as -1 or 1 for each of x and y.
 pub fn Stitch.outward(self) -> (Int, Int) {
   (if @is_right { 1 } else { -1 }, if @is_lower { 1 } else { -1 })
