@@ -34,6 +34,15 @@ pub fn Field.cut(edit self, square: Square) {
   }
 }
 
+// The top left and bottom right corners of the painted area, or none if nothing is painted.
+pub fn Field.corners(self) -> (Point, Point)? {
+  centers = @squares.map(square => square.center())
+  (xs, ys) = (centers.map(center => center.x), centers.map(center => center.y))
+  first = Point { x: try xs.min(), y: try ys.min() }
+  last = Point { x: try xs.max(), y: try ys.max() }
+  (first.moved(-1, -1), last.moved(1, 1))
+}
+
 pub fn Field.is_painted(self, at: Point) -> Bool {
   at.square() is some(square) and @squares.has(square)
 }
