@@ -1,0 +1,91 @@
+// Gives each loop its own ink, and each ink its own color.
+import colors { ColorSupport }
+import extra/tui { Color }
+import ./weave { Weave }
+
+pub type Ink = Size
+
+type Rgb = (u8, u8, u8)
+
+// Gold, sky, vermilion, verdigris and so on, in the order that keeps them easiest to tell apart.
+const favorites: List<Rgb> = [
+  (255, 175, 0),
+  (0, 175, 255),
+  (255, 95, 95),
+  (0, 215, 135),
+  (175, 135, 255),
+  (215, 215, 175),
+  (255, 135, 215),
+  (175, 215, 0),
+  (95, 255, 255),
+  (215, 95, 0),
+  (95, 95, 255),
+  (95, 175, 95),
+]
+
+const indexed_colors = bright_indexed_colors()
+const basic_colors: List<u8> = [11, 14, 9, 10, 13, 12, 3, 6, 1, 2, 5, 4]
+
+// The favorites, and then every other bright color that a 256-color terminal has.
+fn bright_indexed_colors() -> List<Rgb> {
+  levels: [u8; 6] = [0, 95, 135, 175, 215, 255]
+  var found = favorites
+  for i in 0..216 {
+    shuffled = i * 97 % 216
+    (red, green, blue) = (levels[shuffled / 36], levels[shuffled / 6 % 6], levels[shuffled % 6])
+    is_gray = red == green and green == blue
+    if max(red, max(green, blue)) >= 175 and not is_gray { found.push_unique((red, green, blue)) }
+  }
+
+  found
+}
+
+fn rgb(ink: Ink) -> Rgb {
+  if indexed_colors.get(ink) is some(indexed) { return indexed }
+
+  // The 80 even levels from 96 up make 512,000 more colors, of which none is an indexed one.
+  shuffled = ink % 512_000 * 195_571
+  (even_level(shuffled / 6400), even_level(shuffled / 80), even_level(shuffled))
+}
+
+fn even_level(digits: Int) -> u8 { u8(96 + digits % 80 * 2) }
+
+pub fn color(ink: Ink, palette: ColorSupport) -> Color {
+  if palette is :ansi16 { return :numbered(basic_colors[ink % basic_colors.size]) }
+  (red, green, blue) = rgb(ink)
+  :rgb(red, green, blue)
+}
+
+// Returns none if the terminal has too few colors to show a shadow.
+pub fn shadow(ink: Ink, palette: ColorSupport) -> Color? {
+  if not palette is :ansi256 | :true_color { return none }
+  (red, green, blue) = rgb(ink)
+  :rgb(red / 5 * 2, green / 5 * 2, blue / 5 * 2)
+}
+
+// Chooses an ink for each loop after a change, so that colors change as little as they can. Longer
+// loops choose first, and each asks for an ink that some part of it had before.
+pub fn carried_over(before: Weave, old_inks: [Ink], after: Weave) -> List<Ink> {
+  require old_inks.size == before.loops.size
+  claim result.size == after.loops.size
+
+  var kept = Map<Size, Ink>(), taken = Set<Ink>()
+  indexes = List.filled_by(after.loops.size, index => index)
+  for index in indexes.sorted_by(index => -after.loops[index].size) {
+    had = after.loops[index].filter_map(step => before.loop_of(step.stitch)).map(i => old_inks[i])
+    if had.first_where(ink => not taken.has(ink)) is some(ink) {
+      kept[index] = ink
+      taken.add(ink)
+    }
+  }
+
+  var chosen = List<Ink>(), unused: Ink = 0
+  for index in 0..after.loops.size {
+    while taken.has(unused) { unused += 1 }
+    ink = kept.get(index) else unused
+    taken.add(ink)
+    chosen.push(ink)
+  }
+
+  chosen
+}
