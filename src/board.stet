@@ -1,0 +1,95 @@
+// Paints the knot on the screen, with its walls, its hints and the cursor.
+import colors { ColorSupport }
+import extra/tui { Color, Frame, Style }
+import ./design { Design }
+import ./grid { Point }
+import ./inks
+import ./picture { Picture, Pixel, Window, is_lit, point_pixels }
+
+const point_columns = point_pixels
+const point_rows = point_pixels / 2
+
+// `middle` is the Point that's in the middle of the frame.
+pub data Board { design: read Design, middle: Point, palette: ColorSupport }
+
+// How many Points a frame of this size shows on each side of its middle, across and down.
+pub fn reach(columns: Size, rows: Size) -> (Size, Size) {
+  (max(columns / 2 - 1, 0) / point_columns, max(rows - 1, 0) / 2 / point_rows)
+}
+
+pub fn Board.draw_ribbon(self, edit frame: Frame) {
+  window = Window {
+    left: @middle.x * point_pixels - frame.columns / 2,
+    top: @middle.y * point_pixels - frame.rows / 2 * 2 - 1,
+    width: frame.columns,
+    height: frame.rows * 2,
+  }
+
+  pixels = Picture.of(@design.woven.field, window)
+  for row in 0..frame.rows {
+    for column in 0..frame.columns {
+      (top, bottom) = (pixels.at(column, 2 * row), pixels.at(column, 2 * row + 1))
+      (glyph, style) = @cell(top, bottom)
+      frame.put(column, row, glyph, style)
+    }
+  }
+}
+
+// The glyph is the lit ribbon and the background is the shadow, so the weave shows without color
+// too. No character holds the lit pixels of two ribbons, or the shadows of two.
+fn Board.cell(self, top: Pixel?, bottom: Pixel?) -> (Str, Style) {
+  var style = Style {}
+  for half in [top, bottom] {
+    pixel = half else continue
+    ink = @design.ink_of(pixel.stitch)
+    if pixel.is_shadow {
+      style.background = inks.shadow(ink, @palette) else :usual
+    } else {
+      style.color = inks.color(ink, @palette)
+    }
+  }
+
+  if style.color is :usual and style.background is not :usual {
+    return (picture.block(top is not none, bottom is not none), Style { color: style.background })
+  }
+
+  (picture.block(is_lit(top), is_lit(bottom)), style)
+}
+
+// Draws the walls, the hints and a dot in each square that isn't painted.
+pub fn Board.draw_marks(self, edit frame: Frame) {
+  field = @design.woven.field
+  (across, down) = reach(frame.columns, frame.rows)
+  for y in -down - 1..=down + 1 {
+    for x in -across - 1..=across + 1 {
+      at = @middle.moved(x, y)
+      (column, row) = @position(frame, at)
+      if at.is_center() and not field.is_painted(at) {
+        frame.put(column, row, "··", Style { dim: true })
+      }
+
+      match field.walls.get(at) {
+        some(:upright) => for offset in -1..=1 { frame.put(column, row + offset, "▕▏", Style {}) }
+        some(:level) => frame.put(column - 2, row, "━━━━━━", Style {})
+        none => {}
+      }
+    }
+  }
+
+  for hint in @design.hints {
+    (column, row) = @position(frame, hint.at())
+    frame.put(column, row, "<>", Style { bold: true })
+  }
+}
+
+pub fn Board.draw_cursor(self, edit frame: Frame, at: Point) {
+  (column, row) = @position(frame, at)
+  glyph = if @design.hint_at(at) is none { "[]" } else { "<>" }
+  frame.put(column, row, glyph, Style { bold: true, reverse: true })
+}
+
+// A Point covers two characters side by side. This is the column and row of the left one.
+fn Board.position(self, frame: Frame, at: Point) -> (Int, Int) {
+  column = frame.columns / 2 - 1 + (at.x - @middle.x) * point_columns
+  (column, frame.rows / 2 + (at.y - @middle.y) * point_rows)
+}

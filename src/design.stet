@@ -1,0 +1,42 @@
+// A field with all that's worked out from it.
+import ./field { Field }
+import ./grid { Point, Stitch }
+import ./inks { Ink, carried_over }
+import ./joins { Join, suggestions }
+import ./weave { Weave }
+
+pub type Design {
+  pub readonly woven: Weave,
+  pub readonly inks: List<Ink>,
+  pub readonly hints: List<Join>,
+}
+  claim @inks.size == @woven.loops.size
+  // No hint is ever left over from an earlier weave.
+  claim every hint in @hints { hint.fits(@woven) }
+
+pub fn Design.new(take start: Field) -> Design {
+  woven = Weave.of(start)
+  Design { inks: List.filled_by(woven.loops.size, ink => ink), hints: suggestions(woven), woven }
+}
+
+pub fn Design.loop_count(self) -> Size { @woven.loops.size }
+
+pub fn Design.changed_to(self, take woven: Weave) -> Design {
+  Design { inks: carried_over(@woven, @inks, woven), hints: suggestions(woven), woven }
+}
+
+pub fn Design.hint_at(self, at: Point) -> Join? { @hints.first_where(hint => hint.at() == at) }
+
+// Takes the joining move that's suggested at this junction.
+pub fn Design.joined_at(self, at: Point) -> Design? {
+  // Every hint can be taken, and lowers the count by one.
+  claim (result is not none) == @hints.any(hint => hint.at() == at)
+  claim if result is some(joined) { joined.loop_count() == @loop_count() - 1 }
+
+  hint = try @hint_at(at)
+  @changed_to(hint.applied_to(@woven))
+}
+
+pub fn Design.ink_of(self, stitch: Stitch) -> Ink {
+  @inks[@woven.loop_of(stitch) else panic("that stitch isn't painted")]
+}
