@@ -4,6 +4,7 @@ import extra/tui { Color, Frame, Style }
 import ./design { Design }
 import ./grid { Point }
 import ./inks
+import ./joins { Join }
 import ./picture { Picture, Pixel, Window, is_lit, point_pixels }
 
 const point_columns = point_pixels
@@ -78,14 +79,21 @@ pub fn Board.draw_marks(self, edit frame: Frame) {
 
   for hint in @design.hints {
     (column, row) = @position(frame, hint.at())
-    frame.put(column, row, "<>", Style { bold: true })
+    frame.put(column, row, "<>", @hint_style(hint))
   }
+}
+
+// At a crossing, the mark is written on the upper ribbon, so that it leaves no hole in the weave.
+fn Board.hint_style(self, hint: Join) -> Style {
+  if hint.wall is none { return Style { bold: true } }
+  upper = if hint.first.passes_over() { hint.first } else { hint.second }
+  Style { color: inks.color(@design.ink_of(upper.stitch), @palette), reverse: true }
 }
 
 pub fn Board.draw_cursor(self, edit frame: Frame, at: Point) {
   (column, row) = @position(frame, at)
-  glyph = if @design.hint_at(at) is none { "[]" } else { "<>" }
-  frame.put(column, row, glyph, Style { bold: true, reverse: true })
+  (left, glyph) = if @design.hint_at(at) is none { (column, "[]") } else { (column - 1, "[<>]") }
+  frame.put(left, row, glyph, Style { bold: true, reverse: true })
 }
 
 // A Point covers two characters side by side. This is the column and row of the left one.

@@ -60,7 +60,7 @@ pub fn color(ink: Ink, palette: ColorSupport) -> Color {
 pub fn shadow(ink: Ink, palette: ColorSupport) -> Color? {
   if not palette is :ansi256 | :true_color { return none }
   (red, green, blue) = rgb(ink)
-  :rgb(red / 5 * 2, green / 5 * 2, blue / 5 * 2)
+  :rgb(red / 2, green / 2, blue / 2)
 }
 
 // Chooses an ink for each loop after a change, so that colors change as little as they can. Longer
