@@ -9,6 +9,8 @@ pub type App {
   pub readonly cursor: Point,
   // The Point that's in the middle of the screen.
   pub readonly middle: Point,
+  past: List<Frozen<Field>> = [],
+  undone: List<Frozen<Field>> = [],
 }
 
 // What Space does, which depends on what's under the cursor.
@@ -69,5 +71,47 @@ pub fn App.act(edit self) {
     :remove_wall => changed.set_wall(@cursor, none)
   }
 
-  @design = Frozen.of(@design.changed_to(Weave.of(changed)))
+  @commit(@design.changed_to(Weave.of(changed)))
 }
+
+// Takes the joining move under the cursor. If there's none, it only moves to the nearest, so that
+// the user sees a move before it's made.
+pub fn App.join(edit self) {
+  claim if (old self).design.hints.any(hint => hint.at() == old @cursor) {
+    @design.loop_count() == (old self).design.loop_count() - 1
+  }
+
+  joined = @design.joined_at(@cursor) else return @visit_hint(0)
+  @commit(joined)
+}
+
+// Moves this many hints on from the one under the cursor, or else to the nearest.
+pub fn App.visit_hint(edit self, offset: Int) {
+  spots = @design.hints.map(hint => hint.at())
+  if spots.find(@cursor) is some(index) {
+    @cursor = spots[(index + offset).floor_mod(spots.size)]
+  } else if spots.min_by(spot => spot.distance_to(@cursor)) is some(nearest) {
+    @cursor = nearest
+  }
+}
+
+pub fn App.undo(edit self) {
+  earlier = @past.pop() else return
+  @undone.push(Frozen.of(@field()))
+  @display(@design.changed_to(Weave.of(earlier.value)))
+}
+
+pub fn App.redo(edit self) {
+  later = @undone.pop() else return
+  @past.push(Frozen.of(@field()))
+  @display(@design.changed_to(Weave.of(later.value)))
+}
+
+// Makes a change that can be undone.
+fn App.commit(edit self, take changed: Design) {
+  @past.push(Frozen.of(@field()))
+  @undone.clear()
+  @display(changed)
+}
+
+fn App.display(edit self, take changed: Design) { @design = Frozen.of(changed) }

@@ -38,6 +38,8 @@ pub fn Square.at(column: Int, row: Int) -> Square? {
 
 pub fn Point.moved(self, right: Int, down: Int) -> Point { Point { x: @x + right, y: @y + down } }
 
+pub fn Point.distance_to(self, other: Point) -> Int { (@x - other.x).abs() + (@y - other.y).abs() }
+
 pub fn Point.is_center(self) -> Bool { @x.floor_mod(2) == 1 and @y.floor_mod(2) == 1 }
 
 pub fn Point.is_junction(self) -> Bool { @x.floor_mod(2) != @y.floor_mod(2) }

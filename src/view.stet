@@ -6,7 +6,7 @@ import ./app { App }
 import ./board { Board }
 import ./inks
 
-const max_swatches = 12
+const max_swatches = 6
 
 table Direction | arrow: Key | letter: Char | across: Int | downward: Int {
   left          | :left      | 'h'          | -1          | 0
@@ -19,7 +19,10 @@ pub fn show(edit state: App, palette: ColorSupport) {
   ui.styled_text(title(state, palette), wraps: false)
   knot(edit state, palette)
   ui.label(" {status(state)}")
-  ui.label(" Arrows move  q quit", style: Style { dim: true })
+  ui.label(" Arrows move  Tab next hint  Enter join  u undo  r redo  q quit", style: Style {
+    dim: true,
+  })
+
   handle_keys(edit state)
 }
 
@@ -31,6 +34,11 @@ fn handle_keys(edit state: App) {
   }
 
   if ui.is_pressed(:char(' ')) { state.act() }
+  if ui.is_pressed(:enter) { state.join() }
+  if ui.is_pressed(:tab) { state.visit_hint(1) }
+  if ui.is_pressed(:tab, mods: :shift) { state.visit_hint(-1) }
+  if ui.is_pressed(:char('u')) { state.undo() }
+  if ui.is_pressed(:char('r')) { state.redo() }
   if ui.is_pressed(:char('q')) { ui.quit() }
 }
 
@@ -52,6 +60,16 @@ fn title(state: App, palette: ColorSupport) -> List<Run> {
   }
 
   if count > max_swatches { runs.push(Run { text: " …" }) }
+  if count > 1 {
+    advice = if state.design.hints.is_empty() {
+      "Paint a bridge between the patches."
+    } else {
+      "Each <> would join two."
+    }
+
+    runs.push(Run { text: "   {advice}", style: Style { dim: true } })
+  }
+
   runs
 }
 
@@ -73,6 +91,11 @@ fn knot(edit state: App, palette: ColorSupport) {
 }
 
 fn status(state: App) -> Text {
+  if state.design.hint_at(state.cursor) is some(hint) {
+    means = if hint.wall is none { "by taking this wall away" } else { "with a wall here" }
+    return "Enter joins two loops {means}."
+  }
+
   action =
     state.action() else return "Walls go where ribbons cross, and paint in a square's middle."
   "Space {action.description}."

@@ -53,3 +53,33 @@ test "the screen follows the cursor, whatever its size" {
   var sitting = Sitting.new(each((80, 24), (31, 9), (2, 4)))
   expect sitting.press(each("h", "j", "k", "l").repeat(30)).contains("[]")
 }
+
+test "Enter goes to the nearest hint, and then takes it" {
+  var sitting = Sitting.new()
+  expect sitting.press("\r").contains("3 loops")
+  screen = sitting.press("\r")
+  expect screen.contains("3 loops") and screen.contains("[<>]") and screen.contains("Enter joins")
+  expect sitting.press("\r").contains("2 loops")
+  expect sitting.press("\r\r").contains("One endless strand")
+  expect not sitting.press("\r\t").contains("<>") and sitting.state.field().walls.size == 3
+}
+
+test "Tab and Shift-Tab go around the hints" {
+  (keys, expected) = each(("\t", "#|# #|#"), ("\x1b[Z", "#|#|# #"), ("\t\t\t", "# #|#|#"))
+  var sitting = Sitting.of("#|#|#|#")
+  _ = sitting.press("{keys}\r")
+  expect sitting.rows() == expected
+}
+
+test "it says when no wall can join the loops" {
+  var sitting = Sitting.of("# . #")
+  expect sitting.press("\r").contains("Paint a bridge")
+}
+
+test "changes are undone and redone, until a new one is made" {
+  var sitting = Sitting.of("# #")
+  for (keys, expected) in [("  u", "#|#"), ("uu", "# #"), ("rrr", "#-#"), ("uu r", "#|#")] {
+    _ = sitting.press(keys)
+    expect sitting.rows() == expected
+  }
+}
