@@ -9,9 +9,13 @@ pub type App {
   pub readonly cursor: Point,
   // The Point that's in the middle of the screen.
   pub readonly middle: Point,
+  // A brush that's down acts on each square that the cursor comes to.
+  pub readonly brush: Brush? = none,
   past: List<Frozen<Field>> = [],
   undone: List<Frozen<Field>> = [],
 }
+
+pub type Brush = painting | cutting
 
 // What Space does, which depends on what's under the cursor.
 pub table Action | description: Str {
@@ -36,7 +40,28 @@ pub fn App.new(take start: Field) -> App {
 
 pub fn App.field(self) -> read Field { @design.woven.field }
 
-pub fn App.move(edit self, right: Int, down: Int) { @cursor = @cursor.moved(right, down) }
+// The cursor goes half a square at a time, or a whole one while a brush is down.
+pub fn App.move(edit self, right: Int, down: Int) {
+  stride = if @brush is none { 1 } else { 2 }
+  @cursor = @cursor.moved(right * stride, down * stride)
+  @apply_brush()
+}
+
+// Puts this brush down on the cursor's square, or lifts it if it's down already.
+pub fn App.toggle_brush(edit self, brush: Brush) {
+  if @brush == brush { return @lift_brush() }
+  square = @cursor.square() else return
+  @cursor = square.center()
+  @brush = brush
+  @apply_brush()
+}
+
+pub fn App.lift_brush(edit self) { @brush = none }
+
+fn App.apply_brush(edit self) {
+  brush = @brush else return
+  if @field().is_painted(@cursor) == (brush is :cutting) { @act() }
+}
 
 // Scrolls just enough to show the cursor, if the screen reaches this far from its middle.
 pub fn App.keep_cursor_in_view(edit self, across: Size, down: Size) {
@@ -87,6 +112,7 @@ pub fn App.join(edit self) {
 
 // Moves this many hints on from the one under the cursor, or else to the nearest.
 pub fn App.visit_hint(edit self, offset: Int) {
+  @lift_brush()
   spots = @design.hints.map(hint => hint.at())
   if spots.find(@cursor) is some(index) {
     @cursor = spots[(index + offset).floor_mod(spots.size)]

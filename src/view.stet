@@ -19,7 +19,7 @@ pub fn show(edit state: App, palette: ColorSupport) {
   ui.styled_text(title(state, palette), wraps: false)
   knot(edit state, palette)
   ui.label(" {status(state)}")
-  ui.label(" Arrows move  Tab next hint  Enter join  u undo  r redo  q quit", style: Style {
+  ui.label(" Arrows move  Tab hint  Enter join  p paint  x cut  u undo  q quit", style: Style {
     dim: true,
   })
 
@@ -37,6 +37,9 @@ fn handle_keys(edit state: App) {
   if ui.is_pressed(:enter) { state.join() }
   if ui.is_pressed(:tab) { state.visit_hint(1) }
   if ui.is_pressed(:tab, mods: :shift) { state.visit_hint(-1) }
+  if ui.is_pressed(:char('p')) { state.toggle_brush(:painting) }
+  if ui.is_pressed(:char('x')) { state.toggle_brush(:cutting) }
+  if ui.is_pressed(:escape) { state.lift_brush() }
   if ui.is_pressed(:char('u')) { state.undo() }
   if ui.is_pressed(:char('r')) { state.redo() }
   if ui.is_pressed(:char('q')) { ui.quit() }
@@ -91,6 +94,10 @@ fn knot(edit state: App, palette: ColorSupport) {
 }
 
 fn status(state: App) -> Text {
+  if state.brush is some(brush) {
+    return "You're {brush.name} each square that you move to. Esc stops."
+  }
+
   if state.design.hint_at(state.cursor) is some(hint) {
     means = if hint.wall is none { "by taking this wall away" } else { "with a wall here" }
     return "Enter joins two loops {means}."

@@ -83,3 +83,33 @@ test "changes are undone and redone, until a new one is made" {
     expect sitting.rows() == expected
   }
 }
+
+test "the brush paints each square that it's moved to, until it's lifted" {
+  var sitting = Sitting.of("#")
+  expect sitting.press("pllhj").contains("You're painting")
+  expect not sitting.press("{each("p", "\x1b", "\t")}jjjj").contains("You're painting")
+  expect sitting.rows() == "# # #\n\n. # ."
+}
+
+test "a space is cut out for the words" {
+  var sitting = Sitting.of("# # # #\n\n# # # #\n\n# # # #")
+  _ = sitting.press("xhlx")
+  expect sitting.rows() == "# # # #\n\n# . . #\n\n# # # #"
+}
+
+test "after any keys, hints join loops and everything can be undone" (choices: List<u8>) {
+  var sitting = Sitting.new((40, 8))
+  keys = "hjkl   \t\t\r\rpxur".char_list()
+  for choice in choices {
+    key = keys[choice % keys.size]
+    count = sitting.state.design.loop_count()
+    is_on_hint = sitting.press("").contains("[<>]")
+    _ = sitting.press("{key}")
+    if key == '\r' {
+      expect sitting.state.design.loop_count() == count - (if is_on_hint { 1 } else { 0 })
+    }
+  }
+
+  _ = sitting.press("u".repeat(choices.size))
+  expect sitting.state.field() == app.first_field()
+}
