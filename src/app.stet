@@ -11,6 +11,10 @@ pub type App {
   pub readonly middle: Point,
   // A brush that's down acts on each square that the cursor comes to.
   pub readonly brush: Brush? = none,
+  // A message that stays until the next key.
+  pub notice: Text = "",
+  pub is_confirming_quit: Bool = false,
+  saved: Frozen<Field>,
   past: List<Frozen<Field>> = [],
   undone: List<Frozen<Field>> = [],
 }
@@ -35,10 +39,14 @@ pub fn App.new(take start: Field) -> App {
   middle = Point { x: (first.x + last.x) / 2, y: (first.y + last.y) / 2 }
   opened = Design.new(start)
   cursor = opened.hints.first()?.at() else middle
-  App { design: Frozen.of(opened), cursor, middle }
+  App { saved: Frozen.of(start), design: Frozen.of(opened), cursor, middle }
 }
 
 pub fn App.field(self) -> read Field { @design.woven.field }
+
+pub fn App.has_unsaved_changes(self) -> Bool { @field() != @saved.value }
+
+pub fn App.mark_saved(edit self) { @saved = Frozen.of(@field()) }
 
 // The cursor goes half a square at a time, or a whole one while a brush is down.
 pub fn App.move(edit self, right: Int, down: Int) {

@@ -1,4 +1,4 @@
-// knotwork
+// knotwork [FOLDER]
 //
 // Designs a border of interlaced ribbon on the terminal.
 import cli
@@ -7,21 +7,35 @@ import screen_io { ScreenIo }
 import terminal
 import extra/term_ui as ui
 import ./app { App }
+import ./saving
+import ./storage
 import ./view
 
-// Designs a border of interlaced ribbon.
-data Options is cli.Cli {}
+// Designs a border of interlaced ribbon. It's kept in FOLDER, or else in ./knot.
+data Options { folder: cli.File? }
+
+Options is cli.Cli { folder as "FOLDER" }
 
 // How long the program has to finish after a signal such as SIGTERM.
 const time_to_stop = 5s
 
+fn open(folder: Path) -> App {
+  var state = App.new(storage.load(folder) else app.first_field())
+  if storage.has_rescued_plan(folder) {
+    state.notice = "To open interrupted work, rename knot-unsaved.txt to knot-plan.txt and restart."
+  }
+
+  state
+}
+
 // Takes over the terminal, runs the view until it ends, and then puts the terminal back.
-fn run_on_screen(edit state: App) -> ui.Ending {
+fn run_on_screen(edit state: App, folder: Path) -> ui.Ending {
   palette = terminal.palette(:output)
   options = ui.Options { uses_mouse: false, uses_alt: false }
   (ending, received) = terminal.full_screen(time_to_stop, screen => with ScreenIo = screen.io() {
     ui.run(edit state, options, (edit draft, edit provider) => with ui.View = edit provider {
       view.show(edit draft, palette)
+      saving.handle_keys(edit draft, folder)
     })
   })
 
@@ -30,16 +44,25 @@ fn run_on_screen(edit state: App) -> ui.Ending {
   ending
 }
 
+fn keep_unsaved_changes(state: App, folder: Path) {
+  if not state.has_unsaved_changes() { return }
+  storage.rescue(folder, state.field()) catch e {
+    return Log.line("knotwork: your unsaved changes couldn't be kept: {e}")
+  }
+
+  Log.line("knotwork: your unsaved changes are in knot-unsaved.txt, in {folder.display()}")
+}
+
 fn main() -> u8 {
-  _ = cli.read<Options>("knotwork") catch e { return cli.report(e) }
-  var state = App.new(app.first_field())
-  ending = run_on_screen(edit state) catch e {
+  options = cli.read<Options>("knotwork") catch e { return cli.report(e) }
+  folder: Path = if options.folder is some(named) { named.path() } else { "knot" }
+  var state = open(folder) catch e { return io.report(1, "knotwork: can't open the plan: {e}") }
+  ending = run_on_screen(edit state, folder) catch e {
+    keep_unsaved_changes(state, folder)
     return io.report(1, "knotwork: can't use the terminal: {e}")
   }
 
-  // Save the user's work however it ended, but act on what they chose only after a quit.
-  match ending {
-    :quit => 0
-    :interrupted => 130  // as a shell reports Ctrl-C
-  }
+  if ending is :quit { return 0 }
+  keep_unsaved_changes(state, folder)
+  130  // as a shell reports Ctrl-C
 }

@@ -1,9 +1,10 @@
 // These tests run the real main on a fake terminal. Time is simulated, so waiting takes no time.
 import sockets { FakeSignals }
-import system { FakeEnv, FakeLog, FakeStdin, FakeStdout }
+import system { FakeDisk, FakeEnv, FakeLog, FakeStdin, FakeStdout }
 import unix { FakeTerminal }
 
 with Env = FakeEnv.new(),
+  Fs, Disk, FileInfo, FileControl = FakeDisk.new(),
   Log = FakeLog.new(),
   Signals = FakeSignals.new(),
   Stdin = FakeStdin { input: [], stays_open: true },
@@ -13,7 +14,7 @@ with Env = FakeEnv.new(),
 test "q quits, and the terminal is put back" {
   // If the q were lost, the program would rightly keep running.
   run_as_written()
-  Stdin.after(1s, " ")
+  Stdin.after(1s, "l")
   Stdin.after(2s, "q")
   expect main() == 0 and Terminal.mode is :normal
   expect Stdout.out.contains("loops")
@@ -35,4 +36,59 @@ test "the terminal is put back after SIGTERM" {
 test "it says so if there's no terminal" {
   Terminal.attached = false
   expect main() == 1 and Log.lines.any(line => line.contains("can't use the terminal"))
+}
+
+const figure_of_eight = "Knotwork plan\n# #\n"
+const two_rings = "Knotwork plan\n#|#\n"
+
+fn write_plan(text: Str) {
+  io.make_folders("knot")
+  io.save("knot/knot-plan.txt", text)
+}
+
+fn run_with(keys: Str) -> u8 {
+  Stdin.after(1s, keys)
+  main()
+}
+
+test "a knot is saved, and opens again" {
+  run_as_written()
+  write_plan(figure_of_eight)
+  expect run_with(each(" sq", " qy")) == 0
+  expect io.read_text("knot/knot-plan.txt") == two_rings
+  expect io.read_text("knot/knot-drawing.txt") == "██████  ██████\n██  ██  ██  ██\n██████  ██████\n"
+  expect io.read_text("knot/knot-guide.txt").contains("2 loops, 0 crossings")
+
+  expect run_with("\rsq") == 0
+  expect io.read_text("knot/knot-plan.txt") == figure_of_eight
+}
+
+test "quitting without saving writes nothing" {
+  run_as_written()
+  expect run_with(each("q", " uq", " qn", " q\x1bqn")) == 0 and not io.exists("knot")
+}
+
+test "a save that fails is reported, and doesn't quit" {
+  run_as_written()
+  Fs.free_bytes = 0
+  Stdin.after(1s, " qy")
+  Stdin.after(2s, "\x03")
+  expect main() == 130 and Stdout.out.contains("Couldn't save")
+  expect Log.lines.any(line => line.contains("couldn't be kept"))
+}
+
+test "changes outlive a hangup, and the saved plan is left alone" {
+  run_as_written()
+  write_plan(figure_of_eight)
+  Signals.after(2s, :hup)
+  _ = run_with(" ")
+  expect io.read_text("knot/knot-unsaved.txt") == two_rings
+  expect io.read_text("knot/knot-plan.txt") == figure_of_eight
+  expect open("knot").notice.contains("knot-unsaved.txt")
+}
+
+test "a damaged plan is refused" {
+  run_as_written()
+  write_plan("Knotwork plan\n#?#\n")
+  expect run_with("sq") == 1 and Log.lines.any(line => line.contains("line 2, column 2"))
 }

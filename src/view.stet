@@ -19,14 +19,20 @@ pub fn show(edit state: App, palette: ColorSupport) {
   ui.styled_text(title(state, palette), wraps: false)
   knot(edit state, palette)
   ui.label(" {status(state)}")
-  ui.label(" Arrows move  Tab hint  Enter join  p paint  x cut  u undo  q quit", style: Style {
-    dim: true,
-  })
+  ui.label(
+    " Arrows move  Tab hint  Enter join  p paint  x cut  u undo  s save  q quit",
+    style: Style { dim: true },
+  )
 
   handle_keys(edit state)
 }
 
 fn handle_keys(edit state: App) {
+  ui.intercept_keys(_ => {
+    state.notice.clear()
+    false
+  })
+
   for direction in Direction.all {
     for key in [direction.arrow, :char(direction.letter)] {
       if ui.is_pressed(key) { state.move(direction.across, direction.downward) }
@@ -42,7 +48,6 @@ fn handle_keys(edit state: App) {
   if ui.is_pressed(:escape) { state.lift_brush() }
   if ui.is_pressed(:char('u')) { state.undo() }
   if ui.is_pressed(:char('r')) { state.redo() }
-  if ui.is_pressed(:char('q')) { ui.quit() }
 }
 
 fn title(state: App, palette: ColorSupport) -> List<Run> {
@@ -94,6 +99,7 @@ fn knot(edit state: App, palette: ColorSupport) {
 }
 
 fn status(state: App) -> Text {
+  if not state.notice.is_empty() { return state.notice }
   if state.brush is some(brush) {
     return "You're {brush.name} each square that you move to. Esc stops."
   }

@@ -1,7 +1,6 @@
 // Types into the built program, PROGRAM, on a terminal of its own, and checks what it draws.
-//
-// Keep this to starting, a key or two and quitting. Test whole screens with a ui.Session.
 import exec
+import io
 import net
 import settings
 import tasks
@@ -25,16 +24,20 @@ fn main() {
     input_permit: exec.any_input(),
   }
 
-  // To pass arguments, write "{program} ARG" in place of `program`.
   :started(child) = exec.start(program, options) else panic("it didn't start")
   terminal = Exec.stream(child, :input) else panic("it has no terminal")
   var screen = tui.Pane.new(80, 24, 0)
   wait_for(terminal, edit screen, "4 loops")
-  terminal.add(" ".bytes)
-  wait_for(terminal, edit screen, "3 loops")
+  terminal.add("\r\r\r\r\r".bytes)
+  wait_for(terminal, edit screen, "One endless strand")
+  terminal.add("s".bytes)
+  wait_for(terminal, edit screen, "Saved")
   terminal.add("q".bytes)
 
   // Read to the end, since it can't end while the terminal's buffer is full.
   while tasks.limit_waits(10s, () => terminal.next()) is not none {}
   if not exec.wait_for_end(child) is :exited(0) { panic("it didn't end cleanly") }
+  if not io.read_text("knot/knot-guide.txt").contains("9 by 5 squares, 1 loop,") {
+    panic("the guide isn't for the knot that was shown")
+  }
 }

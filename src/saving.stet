@@ -1,0 +1,40 @@
+// The keys that save and quit, and the question in between.
+import extra/term_ui as ui
+import ./app { App }
+import ./storage
+
+pub fn handle_keys(edit state: App, folder: Path) {
+  if ui.is_pressed(:char('s')) { _ = save(edit state, folder) }
+  if ui.is_pressed(:char('q')) {
+    if state.has_unsaved_changes() { state.is_confirming_quit = true } else { ui.quit() }
+  }
+
+  if state.is_confirming_quit { quit_dialog(edit state, folder) }
+}
+
+fn quit_dialog(edit state: App, folder: Path) {
+  ui.dialog("quit", "Save your changes?", () => {
+    if ui.is_pressed(:char('y'), help: "save and quit") {
+      state.is_confirming_quit = false
+      if save(edit state, folder) { ui.quit() }
+    }
+
+    if ui.is_pressed(:char('n'), help: "just quit") { ui.quit() }
+    if ui.is_pressed(:escape, help: "go back") { state.is_confirming_quit = false }
+    ui.key_help()
+  })
+}
+
+// Returns whether it worked, and tells the user too.
+fn save(edit state: App, folder: Path) -> Bool {
+  claim if result { storage.save returned _ }
+
+  storage.save(folder, state.design.woven) catch e {
+    state.notice = "Couldn't save: {e}"
+    return false
+  }
+
+  state.mark_saved()
+  state.notice = "Saved the drawing, the inking guide and the plan in {folder.display()}"
+  true
+}
