@@ -11,6 +11,9 @@ pub type App {
   pub readonly middle: Point,
   // A brush that's down acts on each square that the cursor comes to.
   pub readonly brush: Brush? = none,
+  pub is_zoomed_out: Bool = false,
+  pub shows_marks: Bool = true,
+  pub shows_help: Bool = false,
   // A message that stays until the next key.
   pub notice: Text = "",
   pub is_confirming_quit: Bool = false,

@@ -7,30 +7,42 @@ import ./inks
 import ./joins { Join }
 import ./picture { Picture, Pixel, Window, is_lit, point_pixels }
 
-const point_columns = point_pixels
-const point_rows = point_pixels / 2
+// The characters from one Point to the next. Up close they're blocks, and from afar Braille dots.
+pub table Zoom | point_columns: Int | point_rows: Int {
+  close        | point_pixels       | point_pixels / 2
+  far          | point_pixels / 2   | point_pixels / 4
+}
+
+// Where the dot is for each bit of a Braille character, from the lowest bit up.
+const braille_dots = [(0, 0), (0, 1), (0, 2), (1, 0), (1, 1), (1, 2), (0, 3), (1, 3)]
+const blank_braille = 0x2800
 
 // `middle` is the Point that's in the middle of the frame.
-pub data Board { design: read Design, middle: Point, palette: ColorSupport }
+pub data Board { design: read Design, middle: Point, palette: ColorSupport, zoom: Zoom = :close }
 
 // How many Points a frame of this size shows on each side of its middle, across and down.
-pub fn reach(columns: Size, rows: Size) -> (Size, Size) {
-  (max(columns / 2 - 1, 0) / point_columns, max(rows - 1, 0) / 2 / point_rows)
+pub fn Zoom.reach(self, columns: Size, rows: Size) -> (Size, Size) {
+  (max(columns / 2 - 1, 0) / @point_columns, max(rows - 1, 0) / 2 / @point_rows)
 }
 
 pub fn Board.draw_ribbon(self, edit frame: Frame) {
+  (cell_width, cell_height) = (point_pixels / @zoom.point_columns, point_pixels / @zoom.point_rows)
   window = Window {
-    left: @middle.x * point_pixels - frame.columns / 2,
-    top: @middle.y * point_pixels - frame.rows / 2 * 2 - 1,
-    width: frame.columns,
-    height: frame.rows * 2,
+    left: @middle.x * point_pixels - frame.columns / 2 * cell_width,
+    top: @middle.y * point_pixels - frame.rows / 2 * cell_height - cell_height / 2,
+    width: frame.columns * cell_width,
+    height: frame.rows * cell_height,
   }
 
   pixels = Picture.of(@design.woven.field, window)
   for row in 0..frame.rows {
     for column in 0..frame.columns {
-      (top, bottom) = (pixels.at(column, 2 * row), pixels.at(column, 2 * row + 1))
-      (glyph, style) = @cell(top, bottom)
+      (x, y) = (column * cell_width, row * cell_height)
+      (glyph, style) = match @zoom {
+        :close => @block_cell(pixels.at(x, y), pixels.at(x, y + 1))
+        :far => @braille_cell(pixels, x, y)
+      }
+
       frame.put(column, row, glyph, style)
     }
   }
@@ -38,7 +50,7 @@ pub fn Board.draw_ribbon(self, edit frame: Frame) {
 
 // The glyph is the lit ribbon and the background is the shadow, so the weave shows without color
 // too. No character holds the lit pixels of two ribbons, or the shadows of two.
-fn Board.cell(self, top: Pixel?, bottom: Pixel?) -> (Str, Style) {
+fn Board.block_cell(self, top: Pixel?, bottom: Pixel?) -> (Text, Style) {
   var style = Style {}
   for half in [top, bottom] {
     pixel = half else continue
@@ -57,10 +69,25 @@ fn Board.cell(self, top: Pixel?, bottom: Pixel?) -> (Str, Style) {
   (picture.block(is_lit(top), is_lit(bottom)), style)
 }
 
+// A character has one color, so where two ribbons share it, the one with more dots decides.
+fn Board.braille_cell(self, pixels: Picture, left: Int, top: Int) -> (Text, Style) {
+  var code: u32 = blank_braille, dot_inks = List<inks.Ink>()
+  for bit, (x, y) in braille_dots {
+    if pixels.at(left + x, top + y) is some(pixel) and not pixel.is_shadow {
+      code |= 1 << bit
+      dot_inks.push(@design.ink_of(pixel.stitch))
+    }
+  }
+
+  ink = dot_inks.max_by(one => dot_inks.count(other => other == one)) else return (" ", Style {})
+  glyph = Char.of(code) else panic("every Braille pattern is a character")
+  ("{glyph}", Style { color: inks.color(ink, @palette) })
+}
+
 // Draws the walls, the hints and a dot in each square that isn't painted.
 pub fn Board.draw_marks(self, edit frame: Frame) {
   field = @design.woven.field
-  (across, down) = reach(frame.columns, frame.rows)
+  (across, down) = @zoom.reach(frame.columns, frame.rows)
   for y in -down - 1..=down + 1 {
     for x in -across - 1..=across + 1 {
       at = @middle.moved(x, y)
@@ -98,6 +125,6 @@ pub fn Board.draw_cursor(self, edit frame: Frame, at: Point) {
 
 // A Point covers two characters side by side. This is the column and row of the left one.
 fn Board.position(self, frame: Frame, at: Point) -> (Int, Int) {
-  column = frame.columns / 2 - 1 + (at.x - @middle.x) * point_columns
-  (column, frame.rows / 2 + (at.y - @middle.y) * point_rows)
+  column = frame.columns / 2 - 1 + (at.x - @middle.x) * @zoom.point_columns
+  (column, frame.rows / 2 + (at.y - @middle.y) * @zoom.point_rows)
 }

@@ -34,7 +34,7 @@ test "every pixel is shown in its own loop's color" (changes: List<Change>) {
   for y in 0..40 {
     for x in 0..40 {
       pixel = pixels.at(x, y) else continue
-      (glyph, style) = board.cell(pixels.at(x, y / 2 * 2), pixels.at(x, y / 2 * 2 + 1))
+      (glyph, style) = board.block_cell(pixels.at(x, y / 2 * 2), pixels.at(x, y / 2 * 2 + 1))
       is_covered = glyph == "█" or glyph == if y % 2 == 0 { "▀" } else { "▄" }
       ink = knot.ink_of(pixel.stitch)
       expected = if pixel.is_shadow {
@@ -46,4 +46,13 @@ test "every pixel is shown in its own loop's color" (changes: List<Change>) {
       expect expected == if is_covered { style.color } else { style.background }
     }
   }
+}
+
+test "from afar, a ring is drawn in dots" {
+  knot = design_of("#")
+  var frame = Frame.new((4, 3))
+  Board { design: knot, middle: Point { x: 1, y: 1 }, palette: :no_color, zoom: :far }.draw_ribbon(
+    edit frame
+  )
+  expect trimmed(frame.text()) == ["⢀⣀⣀⡀", "⢸⣏⣹⡇", "⠈⠉⠉⠁"]
 }

@@ -3,10 +3,29 @@ import colors { ColorSupport }
 import extra/term_ui as ui
 import extra/tui { Key, Run, Style }
 import ./app { App }
-import ./board { Board }
+import ./board { Board, Zoom }
 import ./inks
 
 const max_swatches = 6
+
+const help = """
+  Walls turn the ribbon back. Each loop has its own color, and
+  the aim is a design made of one endless strand.
+
+  Arrows, hjkl  move by half a square
+  Space         on a crossing: place, turn or remove a wall
+                in a square's middle: paint it or cut it out
+  p, x          start or stop painting, or cutting, as you move
+  Tab           go to the next <>, where two loops can be joined
+  Enter         join them
+  u, r          undo, redo
+  z             zoom out or in
+  m             hide or show the walls and hints
+  s             save the drawing and the guide for inking
+  q             quit
+
+  Esc closes this.
+  """
 
 table Direction | arrow: Key | letter: Char | across: Int | downward: Int {
   left          | :left      | 'h'          | -1          | 0
@@ -20,11 +39,12 @@ pub fn show(edit state: App, palette: ColorSupport) {
   knot(edit state, palette)
   ui.label(" {status(state)}")
   ui.label(
-    " Arrows move  Tab hint  Enter join  p paint  x cut  u undo  s save  q quit",
+    " Arrows move  Tab hint  Enter join  p paint  x cut  s save  q quit  ? more",
     style: Style { dim: true },
   )
 
   handle_keys(edit state)
+  if state.shows_help { help_dialog(edit state) }
 }
 
 fn handle_keys(edit state: App) {
@@ -48,6 +68,18 @@ fn handle_keys(edit state: App) {
   if ui.is_pressed(:escape) { state.lift_brush() }
   if ui.is_pressed(:char('u')) { state.undo() }
   if ui.is_pressed(:char('r')) { state.redo() }
+  if ui.is_pressed(:char('z')) { state.is_zoomed_out = not state.is_zoomed_out }
+  if ui.is_pressed(:char('m')) { state.shows_marks = not state.shows_marks }
+  if ui.is_pressed(:char('?')) { state.shows_help = true }
+}
+
+fn help_dialog(edit state: App) {
+  ui.dialog("help", "Knotwork", width: :fixed(66), () => {
+    ui.text(help)
+    if ui.is_pressed(:escape) or ui.is_pressed(:char('?')) or ui.is_pressed(:char('q')) {
+      state.shows_help = false
+    }
+  })
 }
 
 fn title(state: App, palette: ColorSupport) -> List<Run> {
@@ -71,8 +103,10 @@ fn title(state: App, palette: ColorSupport) -> List<Run> {
   if count > 1 {
     advice = if state.design.hints.is_empty() {
       "Paint a bridge between the patches."
-    } else {
+    } else if are_marks_visible(state) {
       "Each <> would join two."
+    } else {
+      "Tab finds a place to join two."
     }
 
     runs.push(Run { text: "   {advice}", style: Style { dim: true } })
@@ -81,18 +115,22 @@ fn title(state: App, palette: ColorSupport) -> List<Run> {
   runs
 }
 
+// From afar there's no room for marks between the ribbons.
+fn are_marks_visible(state: App) -> Bool { state.shows_marks and not state.is_zoomed_out }
+
 fn knot(edit state: App, palette: ColorSupport) {
+  zoom: Zoom = if state.is_zoomed_out { :far } else { :close }
   ui.with_size((columns, rows) => {
     // The size is zero until the screen has been laid out.
     if columns > 0 and rows > 0 {
-      (across, down) = board.reach(columns, rows)
+      (across, down) = zoom.reach(columns, rows)
       state.keep_cursor_in_view(across, down)
     }
 
     ui.canvas((edit frame) => {
-      shown = Board { design: state.design.value, middle: state.middle, palette }
+      shown = Board { design: state.design.value, middle: state.middle, palette, zoom }
       shown.draw_ribbon(edit frame)
-      shown.draw_marks(edit frame)
+      if are_marks_visible(state) { shown.draw_marks(edit frame) }
       shown.draw_cursor(edit frame, state.cursor)
     })
   })

@@ -113,3 +113,25 @@ test "after any keys, hints join loops and everything can be undone" (choices: L
   _ = sitting.press("u".repeat(choices.size))
   expect sitting.state.field() == app.first_field()
 }
+
+test "z zooms out and back in" {
+  var sitting = Sitting.new()
+  close = sitting.press("")
+  expect sitting.press("z").chars.any(char => char is '⠁'..='⣿')
+  expect sitting.press("z") == close
+}
+
+test "m hides the walls and hints" {
+  var sitting = Sitting.of("#|#")
+  screen = sitting.press("lm")
+  expect not screen.contains("<>") and not screen.contains("▕▏")
+  expect sitting.press("m").contains("<>")
+}
+
+test "the help fits the screen, and holds back other keys" {
+  var sitting = Sitting.new()
+  screen = sitting.press("? ")
+  expect help.lines().all(line => screen.contains(line))
+  expect not sitting.press("\x1b").contains("Esc closes")
+    and not sitting.state.has_unsaved_changes()
+}
