@@ -1,6 +1,7 @@
 // The state of the editor, and what the user can do to it. It knows nothing of keys or files.
 import ./design { Design }
 import ./field { Field, Wall }
+import ./flow { Flow }
 import ./grid { Point }
 import ./weave { Weave }
 
@@ -11,6 +12,7 @@ pub type App {
   pub readonly middle: Point,
   // A brush that's down acts on each square that the cursor comes to.
   pub readonly brush: Brush? = none,
+  pub flow: Flow = Flow.still(),
   pub is_zoomed_out: Bool = false,
   pub shows_marks: Bool = true,
   pub shows_help: Bool = false,
@@ -151,4 +153,7 @@ fn App.commit(edit self, take changed: Design) {
   @display(changed)
 }
 
-fn App.display(edit self, take changed: Design) { @design = Frozen.of(changed) }
+fn App.display(edit self, take changed: Design) {
+  @flow = Flow.between(@design.value, changed, @cursor)
+  @design = Frozen.of(changed)
+}

@@ -2,7 +2,8 @@
 import colors { ColorSupport }
 import extra/tui { Color, Frame, Style }
 import ./design { Design }
-import ./grid { Point }
+import ./flow { Flow }
+import ./grid { Point, Stitch }
 import ./inks
 import ./joins { Join }
 import ./picture { Picture, Pixel, Window, is_lit, point_pixels }
@@ -18,7 +19,13 @@ const braille_dots = [(0, 0), (0, 1), (0, 2), (1, 0), (1, 1), (1, 2), (0, 3), (1
 const blank_braille = 0x2800
 
 // `middle` is the Point that's in the middle of the frame.
-pub data Board { design: read Design, middle: Point, palette: ColorSupport, zoom: Zoom = :close }
+pub data Board {
+  design: read Design,
+  middle: Point,
+  palette: ColorSupport,
+  zoom: Zoom = :close,
+  flow: Flow = Flow.still(),
+}
 
 // How many Points a frame of this size shows on each side of its middle, across and down.
 pub fn Zoom.reach(self, columns: Size, rows: Size) -> (Size, Size) {
@@ -48,13 +55,17 @@ pub fn Board.draw_ribbon(self, edit frame: Frame) {
   }
 }
 
+fn Board.ink_of(self, stitch: Stitch) -> inks.Ink {
+  @flow.old_ink(stitch) else @design.ink_of(stitch)
+}
+
 // The glyph is the lit ribbon and the background is the shadow, so the weave shows without color
 // too. No character holds the lit pixels of two ribbons, or the shadows of two.
 fn Board.block_cell(self, top: Pixel?, bottom: Pixel?) -> (Text, Style) {
   var style = Style {}
   for half in [top, bottom] {
     pixel = half else continue
-    ink = @design.ink_of(pixel.stitch)
+    ink = @ink_of(pixel.stitch)
     if pixel.is_shadow {
       style.background = inks.shadow(ink, @palette) else :usual
     } else {
@@ -75,7 +86,7 @@ fn Board.braille_cell(self, pixels: Picture, left: Int, top: Int) -> (Text, Styl
   for bit, (x, y) in braille_dots {
     if pixels.at(left + x, top + y) is some(pixel) and not pixel.is_shadow {
       code |= 1 << bit
-      dot_inks.push(@design.ink_of(pixel.stitch))
+      dot_inks.push(@ink_of(pixel.stitch))
     }
   }
 
@@ -114,7 +125,7 @@ pub fn Board.draw_marks(self, edit frame: Frame) {
 fn Board.hint_style(self, hint: Join) -> Style {
   if hint.wall is none { return Style { bold: true } }
   upper = if hint.first.passes_over() { hint.first } else { hint.second }
-  Style { color: inks.color(@design.ink_of(upper.stitch), @palette), reverse: true }
+  Style { color: inks.color(@ink_of(upper.stitch), @palette), reverse: true }
 }
 
 pub fn Board.draw_cursor(self, edit frame: Frame, at: Point) {

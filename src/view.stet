@@ -6,6 +6,7 @@ import ./app { App }
 import ./board { Board, Zoom }
 import ./inks
 
+const frame_time = 40ms
 const max_swatches = 6
 
 const help = """
@@ -44,6 +45,7 @@ pub fn show(edit state: App, palette: ColorSupport) {
   )
 
   handle_keys(edit state)
+  if state.flow.is_running() and ui.every("flow", frame_time) { state.flow.advance() }
   if state.shows_help { help_dialog(edit state) }
 }
 
@@ -128,7 +130,14 @@ fn knot(edit state: App, palette: ColorSupport) {
     }
 
     ui.canvas((edit frame) => {
-      shown = Board { design: state.design.value, middle: state.middle, palette, zoom }
+      shown = Board {
+        design: state.design.value,
+        middle: state.middle,
+        palette,
+        zoom,
+        flow: state.flow,
+      }
+
       shown.draw_ribbon(edit frame)
       if are_marks_visible(state) { shown.draw_marks(edit frame) }
       shown.draw_cursor(edit frame, state.cursor)

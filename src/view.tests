@@ -135,3 +135,15 @@ test "the help fits the screen, and holds back other keys" {
   expect not sitting.press("\x1b").contains("Esc closes")
     and not sitting.state.has_unsaved_changes()
 }
+
+test "the colors settle within a second of a join, and then nothing is redrawn" {
+  var sitting = Sitting.new((40, 8))
+  _ = sitting.press("\r")
+  expect sitting.state.flow.is_running()
+  for _ in 0..25 {
+    sitting.session.advance(frame_time)
+    _ = sitting.press("")
+  }
+
+  expect not sitting.state.flow.is_running() and sitting.session.next_timeout() is none
+}

@@ -1,0 +1,17 @@
+import ./plan
+
+test "a color spreads from the join until it fills the loop" {
+  wall = Point { x: 8, y: 1 }
+  before = Design.new(plan.parse("Knotwork plan\n# # # #|# # #"))
+  after = before.joined_at(wall) else panic("no hint")
+  stitches = after.woven.field.stitches()
+  var flow = Flow.between(before, after, wall), fronts = List<Int>()
+  while flow.is_running() {
+    waiting = stitches.filter(stitch => flow.old_ink(stitch) is not none)
+    if waiting.first() is some(nearest) { fronts.push_unique(nearest.square.column) }
+    flow.advance()
+  }
+
+  expect fronts == [4, 5, 6]
+  expect stitches.all(stitch => flow.old_ink(stitch) is none)
+}
