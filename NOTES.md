@@ -12,3 +12,15 @@
 4. The loop count is exact, and each loop has its own color.
 5. Taking a suggested joining move always lowers the count by one.
 6. What's saved is the knot that I see, and it opens again as I left it.
+
+## Other rules
+- A wall can stand only between two painted squares, and goes when either is cut out. The edge of the paint turns the ribbon as a wall does.
+- Patches of paint that share no side can't be joined by any wall. The title then asks for a bridge.
+- At a crossing, either wall would join the loops. Enter places the one that lies along the side of the squares.
+- After a change, the longest loops keep colors that they had. Colors aren't saved, and the guide numbers the loops in reading order.
+- Colors repeat when the terminal runs out: after 12 loops with 16 colors, about 180 with 256, and 512,000 with full color. Without color, gaps still show over and under.
+- Each square that a brush changes is one step to undo.
+- Zoomed out, walls and hints aren't drawn, but every key still works.
+- `q` asks before it drops unsaved changes. After Ctrl-C, a signal or a closed terminal, they're written to knot-unsaved.txt, which replaces any earlier one. Each start mentions that file until it's renamed or removed.
+- A knot can be saved with any number of loops. The plan is written first and each file is replaced whole, so after a failed save the drawing or the guide may be older than the plan. If two sittings share a folder, the last save wins.
+- A damaged plan is refused, with the place of the mistake and exit code 1, and is left as it is.
