@@ -76,7 +76,6 @@ fn follow(field: Field, start: Step) -> List<Step> {
   spec stitches = field.stitches()
   var route: List<Step> = [start]
   loop {
-    invariant route.size > 0 and route[0] == start and is_path(field, route)
     invariant every step in route { field.has_ribbon(step) }
     invariant has_no_repeats(route)
     decreases stitches.size - route.size
@@ -105,16 +104,6 @@ fn add_loop(edit loops: List<List<Step>>, edit places: Map<Stitch, Place>, route
       places.get(route[k].stitch) is some(place)
         and place.loop_index == loops.size
         and place.position == k
-    }
-
-    invariant every stitch: Stitch {
-      if (old places).has(stitch) {
-        places.get(stitch) == (old places).get(stitch)
-      } else if places.get(stitch) is some(place) {
-        place.loop_index == loops.size
-          and place.position < position
-          and route[place.position].stitch == stitch
-      }
     }
 
     places[step.stitch] = Place { loop_index: loops.size, position }

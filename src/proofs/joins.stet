@@ -68,7 +68,6 @@ proof fn old_loop_has_partner(splice: Splice, i: Int) {
   claim 0 <= splice.to_new(i) < splice.after.loops.size and splice.to_old(splice.to_new(i)) == i
 
   route = splice.before.loops[if i >= label(splice.before, splice.b.stitch) { i + 1 } else { i }]
-  prove is_loop(splice.before.field, route)
   if splice.after.places.get(route[0].stitch) is some(place) {
     nothing_else_joins(splice, place.loop_index, place.position)
   }
@@ -80,7 +79,6 @@ proof fn new_loop_has_partner(splice: Splice, i: Int) {
     and splice.to_new(splice.to_old(i)) == i
 
   route = splice.after.loops[i]
-  prove is_loop(splice.after.field, route)
   old_loop_stays_whole(splice, route[0].stitch)
   old_loop_stays_whole(splice, splice.a.stitch)
   old_loop_stays_whole(splice, splice.b.stitch)
@@ -103,7 +101,6 @@ proof fn arrives_by_either(splice: Splice, step: Step) {
   claim is_same_pass(splice.before, step, splice.a) or is_same_pass(splice.before, step, splice.b)
 
   keeps_label(splice.before, splice.a)
-  keeps_label(splice.before, splice.b)
   four_steps_arrive(splice.before.field, splice.a, splice.b, step)
 }
 
@@ -125,6 +122,8 @@ proof fn the_two_join(splice: Splice) {
 
   onward = splice.after.field.next(splice.a)
   keeps_label(splice.before, splice.a)
+
+  // a now leads to a different stitch, which can only be one of b's two.
   keeps_label(splice.after, splice.a)
   prove onward != splice.before.field.next(splice.a)
   arrives_by_either(splice, onward.reversed())
@@ -139,8 +138,6 @@ proof fn nothing_else_joins(splice: Splice, i: Int, k: Int) {
 
   if k > 0 {
     route = splice.after.loops[i]
-    prove is_loop(splice.after.field, route)
-    prove route[k] == splice.after.field.next(route[k - 1])
     nothing_else_joins(splice, i, k - 1)
     if route[k - 1].end() == splice.a.end() {
       arrives_by_either(splice, route[k - 1])
@@ -187,11 +184,9 @@ proof fn passes_once(splice: Splice, i: Int, cut: Int, k: Int) {
   route = splice.before.loops[i]
   if route[k].end() == splice.a.end() {
     prove is_loop(splice.before.field, route)
-    prove route[cut + 1] == splice.before.field.next(route[cut])
     arrives_by_either(splice, route[cut])
     arrives_by_either(splice, route[k])
     runs_both_ways(splice.before.field, splice.a)
-    runs_both_ways(splice.before.field, splice.b)
     prove route[k] == route[cut] or route[k] == route[cut + 1].reversed()
   }
 }

@@ -15,9 +15,6 @@ proof fn next_stitch_is_new(field: Field, route: [Step], k: Int) {
   claim route[k].stitch != field.next(route[route.size - 1]).stitch
 
   runs_both_ways(field, route[route.size - 1])
-  runs_both_ways(field, route[k])
-  if k > 0 { runs_both_ways(field, route[k - 1]) }
-  if k + 1 < route.size { prove route[k + 1] == field.next(route[k]) }
 }
 
 // A ribbon that starts outside the loops that are known stays outside them.
@@ -55,13 +52,11 @@ pub proof fn stays_in_loop(
   if places.get(step.stitch) is some(place) {
     route = loops[place.loop_index]
     prove is_loop(field, route)
-    if route[place.position] == step {
-      after = if place.position + 1 < route.size { place.position + 1 } else { 0 }
-      prove field.next(step) == route[after]
-    } else {
+    if route[place.position] != step {
+      // Against the loop's direction, the ribbon leads back to the stitch before.
       before = if place.position > 0 { place.position - 1 } else { route.size - 1 }
       prove field.next(route[before]) == step.reversed()
-      runs_both_ways(field, route[before])
+      runs_both_ways(field, route[before])  // This turns that step around.
     }
   }
 }
