@@ -22,7 +22,7 @@ pub fn Join.fits(self, woven: Weave) -> Bool {
 }
 
 pub fn Join.applied_to(self, woven: Weave) -> Weave {
-  require @fits(woven)
+  proved require @fits(woven)
   claim result.loops.size == woven.loops.size - 1
   claim is_rewalled(woven.field, result.field, @at()) and result.field.walls.get(@at()) == @wall
 
