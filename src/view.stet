@@ -151,12 +151,12 @@ fn status(state: App) -> Text {
     return "You're {brush.name} each square that you move to. Esc stops."
   }
 
-  if state.design.hint_at(state.cursor) is some(hint) {
-    means = if hint.wall is none { "by taking this wall away" } else { "with a wall here" }
-    return "Enter joins two loops {means}."
-  }
-
   action =
     state.action() else return "Walls go where ribbons cross, and paint in a square's middle."
+  if state.design.hint_at(state.cursor) is some(hint) {
+    means = if hint.wall is none { "by taking this wall away" } else { "with a wall here" }
+    return "Enter joins two loops {means}. Space {action.description}."
+  }
+
   "Space {action.description}."
 }

@@ -26,7 +26,7 @@ fn Sitting.rows(self) -> Text { plan.write(@state.field()).lines()[1..].join("\n
 test "the first border is shown whole" {
   var sitting = Sitting.new()
   screen = sitting.press("")
-  expect screen.contains("4 loops") and screen.contains("<>")
+  expect screen.contains("4 loops") and screen.contains("<>") and screen.contains("Space places")
   expect screen.lines()[2].starts_with("     ██████▄") and screen.lines()[20].ends_with("▀██████")
 }
 
