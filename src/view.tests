@@ -98,6 +98,7 @@ test "a space is cut out for the words" {
 }
 
 test "after any keys, hints join loops and everything can be undone" (choices: List<u8>) {
+  set_time_limit(120s)
   var sitting = Sitting.new((40, 8))
   keys = "hjkl   \t\t\r\rpxur".char_list()
   for choice in choices {

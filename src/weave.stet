@@ -91,10 +91,10 @@ fn follow(field: Field, start: Step) -> List<Step> {
   }
 }
 
-fn add_loop(edit loops: List<List<Step>>, edit places: Map<Stitch, Place>, route: List<Step>) {
+fn add_loop(edit loops: List<List<Step>>, edit places: Map<Stitch, Place>, take route: List<Step>) {
   proved require is_index(loops, places), has_no_repeats(route)
   proved require every step in route { not places.has(step.stitch) }
-  claim loops == old loops + [route] and is_index(loops, places)
+  claim loops == old loops + [old route] and is_index(loops, places)
   claim every stitch: Stitch {
     if (old places).has(stitch) { places.has(stitch) }
   }
