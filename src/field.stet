@@ -8,6 +8,24 @@ pub type Field {
   pub readonly squares: Set<Square> = Set(),
   pub readonly walls: Map<Point, Wall> = Map(),
 }
+  // A plan with a stray wall would be saved, and then refuse to open.
+  claim every at: Point {
+    if @walls.has(at) { is_between(@squares, at) }
+  }
+
+// The Point is the middle of a side that two of these squares share.
+pub spec fn is_between(squares: Set<Square>, at: Point) -> Bool {
+  (has_center(squares, at.x - 1, at.y) and has_center(squares, at.x + 1, at.y))
+    or (has_center(squares, at.x, at.y - 1) and has_center(squares, at.x, at.y + 1))
+}
+
+spec fn has_center(squares: Set<Square>, x: Int, y: Int) -> Bool {
+  x.floor_mod(2) == 1
+    and y.floor_mod(2) == 1
+    and i32.of(x.floor_div(2)) is some(column)
+    and i32.of(y.floor_div(2)) is some(row)
+    and squares.has(Square { column, row })
+}
 
 pub fn Field.new() -> Field { Field {} }
 
@@ -24,15 +42,33 @@ pub fn Field.border(columns: i32, rows: i32, thickness: Int) -> Field {
   field
 }
 
-pub fn Field.paint(edit self, square: Square) { @squares.add(square) }
+pub fn Field.paint(edit self, square: Square) {
+  claim every other: Square {
+    @squares.has(other) == (other == square or (old @squares).has(other))
+  }
 
-// The walls on the square's sides go with it.
+  claim identical(@walls, old @walls)
+
+  @squares.add(square)
+}
+
 pub fn Field.cut(edit self, square: Square) {
+  claim every other: Square {
+    @squares.has(other) == (other != square and (old @squares).has(other))
+  }
+
+  // The walls on the square's sides go with it, and the others stay as they are.
+  claim every at: Point {
+    @walls.get(at) == if is_beside(at, square.center()) { none } else { (old @walls).get(at) }
+  }
+
   _ = @squares.swap_remove(square)
   for (right, down) in [(-1, 0), (1, 0), (0, -1), (0, 1)] {
     _ = @walls.swap_remove(square.center().moved(right, down))
   }
 }
+
+spec fn is_beside(a: Point, b: Point) -> Bool { (a.x - b.x).abs() + (a.y - b.y).abs() == 1 }
 
 // The top left and bottom right corners of the painted area, or none if nothing is painted.
 pub fn Field.corners(self) -> (Point, Point)? {
@@ -49,6 +85,8 @@ pub fn Field.is_painted(self, at: Point) -> Bool {
 
 // A wall can stand wherever two painted squares meet.
 pub fn Field.can_hold_wall(self, at: Point) -> Bool {
+  claim result == is_between(@squares, at)
+
   at.is_junction() and @is_painted(at) and @is_painted(at.moved(-1, -1))
 }
 
@@ -87,6 +125,9 @@ pub fn Field.has_ribbon(self, step: Step) -> Bool { @squares.has(step.stitch.squ
 // What turns the ribbon at the end of this step, or none at a crossing. The edge of the painted
 // area acts as a wall.
 pub fn Field.wall_ahead(self, step: Step) -> Wall? {
+  claim if is_between(@squares, step.end()) { result == @walls.get(step.end()) }
+  claim if @has_ribbon(step) and result is none { is_between(@squares, step.end()) }
+
   if step.square_ahead() is some(ahead) and @squares.has(ahead) { return @walls.get(step.end()) }
   if step.is_sideways { :upright } else { :level }
 }
