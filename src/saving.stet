@@ -27,7 +27,9 @@ fn quit_dialog(edit state: App, folder: Path) {
 
 // Returns whether it worked, and tells the user too.
 fn save(edit state: App, folder: Path) -> Bool {
-  claim if result { storage.save returned _ }
+  claim if result {
+    any storage.save(_, saved) returned _ { identical(saved, state.design.woven) }
+  }
 
   storage.save(folder, state.design.woven) catch e {
     state.notice = "Couldn't save: {e}"

@@ -6,27 +6,49 @@ import ./picture
 import ./plan
 import ./weave { Weave }
 
+fn plan_file(folder: Path) -> Path { "{folder}/knot-plan.txt" }
+fn drawing_file(folder: Path) -> Path { "{folder}/knot-drawing.txt" }
+fn guide_file(folder: Path) -> Path { "{folder}/knot-guide.txt" }
+fn unsaved_file(folder: Path) -> Path { "{folder}/knot-unsaved.txt" }
+
 // Returns none if nothing has been saved there yet.
 pub fn load(folder: Path) -> Field? {
-  text = io.read_text("{folder}/knot-plan.txt") catch io.Error { reason: :missing, .. } {
-    return none
-  }
+  text = io.read_text(plan_file(folder)) catch io.Error { reason: :missing, .. } { return none }
 
   plan.parse(text)
 }
 
 // The plan goes first, since the other two can be made again from it.
 pub fn save(folder: Path, woven: Weave) {
+  // A save that succeeds has written all three files for this knot, to outlast a power cut.
+  claim if succeeds {
+    any io.save(path, text, durable) returned _ {
+      path == plan_file(folder) and text == plan.write(woven.field).bytes and durable
+    }
+  }
+
+  claim if succeeds {
+    any io.save(path, text, durable) returned _ {
+      path == drawing_file(folder) and text == picture.drawing(woven.field).bytes and durable
+    }
+  }
+
+  claim if succeeds {
+    any io.save(path, text, durable) returned _ {
+      path == guide_file(folder) and text == guide.write(woven).bytes and durable
+    }
+  }
+
   io.make_folders(folder)
-  io.save("{folder}/knot-plan.txt", plan.write(woven.field))
-  io.save("{folder}/knot-drawing.txt", picture.drawing(woven.field))
-  io.save("{folder}/knot-guide.txt", guide.write(woven))
+  io.save(plan_file(folder), plan.write(woven.field))
+  io.save(drawing_file(folder), picture.drawing(woven.field))
+  io.save(guide_file(folder), guide.write(woven))
 }
 
 // Keeps changes that the user had no chance to save, and leaves alone what they did save.
 pub fn rescue(folder: Path, unsaved: Field) {
   io.make_folders(folder)
-  io.save("{folder}/knot-unsaved.txt", plan.write(unsaved))
+  io.save(unsaved_file(folder), plan.write(unsaved))
 }
 
-pub fn has_rescued_plan(folder: Path) -> Bool { io.exists("{folder}/knot-unsaved.txt") }
+pub fn has_rescued_plan(folder: Path) -> Bool { io.exists(unsaved_file(folder)) }

@@ -1,5 +1,6 @@
 import sim
 import system { FakeDisk }
+import tasks
 
 with Fs, Disk, FileInfo, FileControl = FakeDisk.new()
 
@@ -13,4 +14,50 @@ test "whatever fails in a save, the old design or the new one opens" {
   Disk.restart(Sim.below(9))
   opened = load("card")
   expect opened == earlier or opened == later
+}
+
+// What each file should hold for this knot.
+fn files_for(field: Field) -> Map<Text, Text> {
+  var files = Map<Text, Text>()
+  files["knot-plan.txt"] = plan.write(field)
+  files["knot-drawing.txt"] = picture.drawing(field)
+  files["knot-guide.txt"] = guide.write(Weave.of(field))
+  files
+}
+
+fn names_saved_for(field: Field) -> List<Text> {
+  files = files_for(field)
+  files.keys().filter(name => io.read_text("card/{name}") == files[name])
+}
+
+test "a save that succeeds has replaced all three files, and one that fails tears none" {
+  (earlier, later) = (Field.border(2, 2, 1), Field.border(3, 3, 1))
+  save("card", Weave.of(earlier))
+  has_succeeded = simulate(() => sim.with_crashes(() => {
+    save("card", Weave.of(later)) catch _ { return false }
+    true
+  }))
+
+  Disk.restart(Sim.below(9))
+  replaced = names_saved_for(later)
+  expect replaced.size + names_saved_for(earlier).size == 3
+  expect replaced.size == 3 or not has_succeeded
+  expect replaced.is_empty() or replaced.has("knot-plan.txt")
+}
+
+test "a save fails if any one file can't be written" {
+  io.make_folders("card/knot-{each("plan", "drawing", "guide")}.txt")
+  expect save("card", Weave.of(Field.border(2, 2, 1))) fails io.Error { .. }
+}
+
+test "a plan that can't be read isn't taken for a missing one" {
+  expect load("card") is none
+  Fs.write_file("card/knot-plan.txt", [0xff])
+  expect load("card") fails io.Error { reason: :not_utf8, .. }
+}
+
+test "two sittings that save at once tear no file" {
+  fields = [Field.border(2, 2, 1), Field.border(3, 3, 1)]
+  _ = simulate(only: [], () => tasks.map(fields, field => save("card", Weave.of(field))))
+  expect fields.sum(field => names_saved_for(field).size) == 3
 }
