@@ -19,7 +19,8 @@ pub type App {
   // A message that stays until the next key.
   pub notice: Text = "",
   pub is_confirming_quit: Bool = false,
-  saved: Frozen<Field>,
+  // What would open the next time, or none if a failed save has left that in doubt.
+  saved: Frozen<Field>?,
   past: List<Frozen<Field>> = [],
   undone: List<Frozen<Field>> = [],
 }
@@ -49,9 +50,16 @@ pub fn App.new(take start: Field) -> App {
 
 pub fn App.field(self) -> read Field { @design.woven.field }
 
-pub fn App.has_unsaved_changes(self) -> Bool { @field() != @saved.value }
+pub fn App.has_unsaved_changes(self) -> Bool {
+  not (@saved is some(saved) and saved.value == @field())
+}
 
 pub fn App.mark_saved(edit self) { @saved = Frozen.of(@field()) }
+
+// A save that fails may have replaced the plan, so an undo no longer leads back to what's saved.
+pub fn App.mark_save_failed(edit self) {
+  if @has_unsaved_changes() { @saved = none }
+}
 
 // The cursor goes half a square at a time, or a whole one while a brush is down.
 pub fn App.move(edit self, right: Int, down: Int) {

@@ -77,6 +77,17 @@ test "a save that fails is reported, and doesn't quit" {
   expect Log.lines.any(line => line.contains("couldn't be kept"))
 }
 
+test "undoing a change that was half saved doesn't make the knot count as saved" {
+  run_as_written()
+  write_plan(figure_of_eight)
+  io.make_folders("knot/knot-guide.txt")
+
+  // The save replaces the plan and then fails, so q has to ask, and Ctrl-C has to rescue.
+  expect run_with(" suq\x03") == 130
+  expect io.read_text("knot/knot-plan.txt") == two_rings
+  expect io.read_text("knot/knot-unsaved.txt") == figure_of_eight
+}
+
 test "changes outlive a hangup, and the saved plan is left alone" {
   run_as_written()
   write_plan(figure_of_eight)

@@ -32,6 +32,7 @@ fn save(edit state: App, folder: Path) -> Bool {
   }
 
   storage.save(folder, state.design.woven) catch e {
+    state.mark_save_failed()
     state.notice = "Couldn't save: {e}"
     return false
   }
