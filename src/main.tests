@@ -98,8 +98,40 @@ test "changes outlive a hangup, and the saved plan is left alone" {
   expect open("knot").notice.contains("knot-unsaved.txt")
 }
 
+// Keys that change the figure of eight in each way, and the plan that they leave.
+const edits: List<(Text, Text)> = [
+  (" ", "Knotwork plan\n#|#\n"),
+  ("l ", "Knotwork plan\n#\n"),
+  ("lll ", "Knotwork plan\n# # #\n"),
+  ("pj", "Knotwork plan\n# #\n\n. #\n"),
+  ("xh", "Knotwork plan\n"),
+]
+
+test "q asks about every kind of change" {
+  run_as_written()
+  (keys, expected) = each(edits)
+  write_plan(figure_of_eight)
+  expect run_with("{keys}qy") == 0 and io.read_text("knot/knot-plan.txt") == expected
+}
+
+test "every kind of change outlives Ctrl-C, even in a dialog" {
+  run_as_written()
+  (keys, expected) = each(edits)
+  write_plan(figure_of_eight)
+  expect run_with("{keys}{each("", "q", "?")}\x03") == 130
+  expect io.read_text("knot/knot-unsaved.txt") == expected
+  expect io.read_text("knot/knot-plan.txt") == figure_of_eight
+}
+
+test "nothing is rescued once it's saved" {
+  run_as_written()
+  expect run_with(" s\x03") == 130 and not io.exists("knot/knot-unsaved.txt")
+  expect open("knot").notice == ""
+}
+
 test "a damaged plan is refused" {
   run_as_written()
   write_plan("Knotwork plan\n#?#\n")
   expect run_with("sq") == 1 and Log.lines.any(line => line.contains("line 2, column 2"))
+  expect io.read_text("knot/knot-plan.txt") == "Knotwork plan\n#?#\n"
 }

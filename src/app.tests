@@ -1,0 +1,132 @@
+import ./joins { suggestions }
+import ./samples { Change, field_after }
+
+// The editor as README.md describes it. A sheet has # at the center of each painted square, and
+// | or - for each wall. `sheets` is the whole history, in which undo and redo move `current`.
+type Sheet = Map<Point, Char>
+
+type Model {
+  sheets: List<Sheet>,
+  current: Int = 0,
+  saved: Sheet?,
+  cursor: Point,
+  brush: Brush? = none,
+}
+
+table Side | across: Int | downward: Int {
+  left     | -1          | 0
+  right    | 1           | 0
+  above    | 0           | -1
+  below    | 0           | 1
+}
+
+type Command =
+  | move(Side)
+  | act
+  | move_and_act(Side)
+  | brush(Brush)
+  | undo
+  | redo
+  | save
+  | fail_to_save
+
+fn sheet_of(field: Field) -> Sheet {
+  var sheet = Map<Point, Char>()
+  for square in field.squares { sheet[square.center()] = '#' }
+  for at, wall in field.walls {
+    sheet[at] = if wall is :upright { '|' } else { '-' }
+  }
+
+  sheet
+}
+
+fn Model.sheet(self) -> Sheet { @sheets[@current] }
+
+fn Model.act(edit self) {
+  var sheet = @sheet()
+  neighbors = Side.all.map(side => @cursor.moved(side.across, side.downward))
+  match sheet.get(@cursor) else ' ' {
+    '#' => sheet.retain((at, _) => at != @cursor and not neighbors.has(at))
+    '|' => sheet[@cursor] = '-'
+    '-' => sheet.retain((at, _) => at != @cursor)
+    ' ' if @cursor.x % 2 != 0 and @cursor.y % 2 != 0 => sheet[@cursor] = '#'
+    ' ' if neighbors.count(at => sheet.get(at) == '#') == 2 => sheet[@cursor] = '|'
+    else => return
+  }
+
+  @current += 1
+  @sheets.truncate(@current)
+  @sheets.push(sheet)
+}
+
+fn Model.apply_brush(edit self) {
+  if @brush == (if @sheet().has(@cursor) { Brush.cutting } else { :painting }) { @act() }
+}
+
+fn Model.perform(edit self, command: Command) {
+  match command {
+    :move(side) => {
+      @cursor = @cursor.moved(side.across, side.downward)
+      if @brush is not none { @cursor = @cursor.moved(side.across, side.downward) }
+      @apply_brush()
+    }
+    :act => @act()
+    :move_and_act(side) => for part in [Command.move(side), :act] { @perform(part) }
+    :brush(brush) if @brush == brush => @brush = none
+    :brush(brush) => {
+      (@brush, @cursor) = (brush, Point { x: @cursor.x | 1, y: @cursor.y | 1 })
+      @apply_brush()
+    }
+    :undo => @current = max(@current - 1, 0)
+    :redo => @current = min(@current + 1, @sheets.size - 1)
+    :save => @saved = @sheet()
+    :fail_to_save => if @saved != @sheet() { @saved = none }
+  }
+}
+
+fn App.perform(edit self, command: Command) {
+  match command {
+    :move(side) => @move(side.across, side.downward)
+    :act => @act()
+    :move_and_act(side) => for part in [Command.move(side), :act] { @perform(part) }
+    :brush(brush) => @toggle_brush(brush)
+    :undo => @undo()
+    :redo => @redo()
+    :save => @mark_saved()
+    :fail_to_save => @mark_save_failed()
+  }
+}
+
+test "the editor agrees with a plain model" (changes: List<Change>, commands: List<Command>) {
+  var state = App.new(field_after(changes))
+  start = sheet_of(field_after(changes))
+  var model = Model { sheets: [start], saved: start, cursor: state.cursor }
+  for command in commands {
+    state.perform(command)
+    model.perform(command)
+    expect sheet_of(state.field()) == model.sheet()
+    expect state.cursor == model.cursor and state.brush == model.brush
+    expect state.has_unsaved_changes() == (model.saved != model.sheet())
+  }
+}
+
+test "a square that's moved is an unsaved change, though the counts are the same" {
+  var state = App.new(Field.border(1, 1, 1))
+  for command in [Command.act, :move(:right), :move_and_act(:right)] { state.perform(command) }
+  expect state.field().squares.size == 1 and state.has_unsaved_changes()
+}
+
+test "away from a hint, a join only goes to the nearest one" {
+  var state = App.new(first_field())
+  state.move(each(-3, 4, 9, 20), each(-2, 5, 12))
+  from = state.cursor
+  spots = suggestions(Weave.of(first_field())).map(hint => hint.at())
+  if spots.has(from) { return }
+  state.join()
+  expect spots.has(state.cursor) and not state.has_unsaved_changes()
+  expect spots.all(spot => spot.distance_to(from) >= state.cursor.distance_to(from))
+}
+
+test "an empty plan opens with the cursor on a square to paint" {
+  expect App.new(Field.new()).action() == :paint
+}
