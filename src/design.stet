@@ -2,7 +2,7 @@
 import ./field { Field }
 import ./grid { Point, Stitch }
 import ./inks { Ink, carried_over }
-import ./joins { Join, suggestions }
+import ./joins { Join, is_complete, suggestions }
 import ./weave { Weave }
 
 pub type Design {
@@ -11,8 +11,9 @@ pub type Design {
   pub readonly hints: List<Join>,
 }
   claim @inks.size == @woven.loops.size
-  // No hint is ever left over from an earlier weave.
+  // No hint is ever left over from an earlier weave, and none is missing.
   claim every hint in @hints { hint.fits(@woven) }
+  claim is_complete(@hints, @woven)
 
 pub fn Design.new(take start: Field) -> Design {
   woven = Weave.of(start)

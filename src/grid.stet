@@ -50,7 +50,7 @@ pub fn Point.square(self) -> Square? { Square.at(@x.floor_div(2), @y.floor_div(2
 // The four steps that end at a junction, whether or not their squares are painted.
 pub fn Point.arrivals(self) -> [Step; 4]? {
   claim if result is some(steps) {
-    every step in steps { step.end() == self }
+    every step: Step { steps.has(step) == (step.end() == self) }
   }
 
   if not @is_junction() { return none }

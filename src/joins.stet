@@ -2,7 +2,7 @@
 //
 // The four stitches at a junction can be paired in three ways: by a crossing, or by either wall. If
 // two different loops meet there, each of the other two ways splices them into one.
-part proofs/joins
+part proofs/hints, proofs/joins
 
 import ./field { Field, Wall, is_rewalled, runs_both_ways }
 import ./grid { Point, Step, Stitch }
@@ -35,6 +35,9 @@ pub fn Join.applied_to(self, woven: Weave) -> Weave {
 
 pub fn suggestion_at(woven: Weave, at: Point) -> Join? {
   claim if result is some(join) { join.fits(woven) and join.at() == at }
+  claim every join: Join {
+    if join.fits(woven) and join.at() == at { result is not none }
+  }
 
   if not woven.field.can_hold_wall(at) { return none }
   arrivals = try at.arrivals()
@@ -45,12 +48,31 @@ pub fn suggestion_at(woven: Weave, at: Point) -> Join? {
   Join { first, second, wall: if woven.field.walls.has(at) { none } else { along_side } }
 }
 
+spec fn has_hint(hints: [Join], at: Point) -> Bool {
+  any hint in hints { hint.at() == at }
+}
+
+// Wherever two different loops meet, one of the hints is for that junction.
+pub spec fn is_complete(hints: [Join], woven: Weave) -> Bool {
+  every join: Join {
+    if join.fits(woven) { has_hint(hints, join.at()) }
+  }
+}
+
 // One move for each junction at which two loops meet, square by square in reading order.
 pub fn suggestions(woven: Weave) -> List<Join> {
   claim every join in result { join.fits(woven) }
+  claim is_complete(result, woven)
 
   var found = List<Join>()
-  for stitch in woven.field.stitches() {
+  stitches = woven.field.stitches()
+  for at, stitch in stitches {
+    invariant every join: Join {
+      if join.fits(woven) and stitches[..at].has(leading_step(join.first).stitch) {
+        has_hint(found, join.at())
+      }
+    }
+
     // The lower right stitch ends at its square's right and bottom, so no junction comes twice.
     if not (stitch.is_right and stitch.is_lower) { continue }
     for is_sideways in [true, false] {
