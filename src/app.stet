@@ -1,6 +1,6 @@
 // The state of the editor, and what the user can do to it. It knows nothing of keys or files.
 import ./design { Design }
-import ./field { Field, Wall }
+import ./field { Field, Wall, is_rewalled }
 import ./flow { Flow }
 import ./grid { Point }
 import ./weave { Weave }
@@ -125,6 +125,9 @@ pub fn App.act(edit self) {
 pub fn App.join(edit self) {
   claim if (old self).design.hints.any(hint => hint.at() == old @cursor) {
     @design.loop_count() == (old self).design.loop_count() - 1
+      and is_rewalled((old self).field(), @field(), old @cursor)
+  } else {
+    identical(@design, old @design)
   }
 
   joined = @design.joined_at(@cursor) else return @visit_hint(0)

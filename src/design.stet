@@ -1,5 +1,5 @@
 // A field with all that's worked out from it.
-import ./field { Field }
+import ./field { Field, is_rewalled }
 import ./grid { Point, Stitch }
 import ./inks { Ink, carried_over }
 import ./joins { Join, is_complete, suggestions }
@@ -30,9 +30,10 @@ pub fn Design.hint_at(self, at: Point) -> Join? { @hints.first_where(hint => hin
 
 // Takes the joining move that's suggested at this junction.
 pub fn Design.joined_at(self, at: Point) -> Design? {
-  // Every hint can be taken, and lowers the count by one.
+  // Every hint can be taken, lowers the count by one, and changes just its own junction.
   claim (result is not none) == @hints.any(hint => hint.at() == at)
   claim if result is some(joined) { joined.loop_count() == @loop_count() - 1 }
+  claim if result is some(joined) { is_rewalled(@woven.field, joined.woven.field, at) }
 
   hint = try @hint_at(at)
   @changed_to(hint.applied_to(@woven))

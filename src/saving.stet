@@ -4,6 +4,13 @@ import ./app { App }
 import ./storage
 
 pub fn handle_keys(edit state: App, folder: Path) {
+  // It quits with unsaved changes only if it has just saved them, or was told not to.
+  claim before ui.quit() {
+    not (old state).has_unsaved_changes()
+      or save returned true
+      or any ui.is_pressed(key, _, _) returned true { key == :char('n') }
+  }
+
   if ui.is_pressed(:char('s')) { _ = save(edit state, folder) }
   if ui.is_pressed(:char('q')) {
     if state.has_unsaved_changes() { state.is_confirming_quit = true } else { ui.quit() }
@@ -30,6 +37,9 @@ fn save(edit state: App, folder: Path) -> Bool {
   claim if result {
     any storage.save(_, saved) returned _ { identical(saved, state.design.woven) }
   }
+
+  // Changes never count as saved after a save that failed.
+  claim if not result and (old state).has_unsaved_changes() { state.has_unsaved_changes() }
 
   storage.save(folder, state.design.woven) catch e {
     state.mark_save_failed()
