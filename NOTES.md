@@ -18,7 +18,7 @@
 - Patches of paint that share no side can't be joined by any wall. The title then asks for a bridge.
 - At a crossing, either wall would join the loops. Enter places the one that lies along the side of the squares.
 - After a change, the longest loops keep colors that they had. Colors aren't saved, and the guide numbers the loops in reading order.
-- Colors repeat when the terminal runs out: after 12 loops with 16 colors, about 180 with 256, and 512,000 with full color. Without color, gaps still show over and under.
+- Colors repeat only while there are more loops than the terminal has colors for: 12 with 16 colors, 186 with 256, and 512,000 with full color. Without color, gaps still show over and under.
 - Each square that a brush changes is one step to undo.
 - Zoomed out, walls and hints aren't drawn, but every key still works.
 - `q` asks before it drops unsaved changes. After Ctrl-C, a signal or a closed terminal, they're written to knot-unsaved.txt, which replaces any earlier one. Each start mentions that file until it's renamed or removed.

@@ -1,4 +1,5 @@
 // The state of the editor, and what the user can do to it. It knows nothing of keys or files.
+import colors { ColorSupport }
 import ./design { Design }
 import ./field { Field, Wall, is_rewalled }
 import ./flow { Flow }
@@ -39,11 +40,11 @@ pub table Action | description: Str {
 // A border that just fits a terminal of 80 by 24.
 pub fn first_field() -> Field { Field.border(9, 5, 2) }
 
-pub fn App.new(take start: Field) -> App {
+pub fn App.new(take start: Field, palette: ColorSupport) -> App {
   origin = Point { x: 1, y: 1 }
   (first, last) = start.corners() else (origin, origin)
   middle = Point { x: (first.x + last.x) / 2, y: (first.y + last.y) / 2 }
-  opened = Design.new(start)
+  opened = Design.new(start, palette)
   cursor = opened.hints.first()?.at() else middle
   App { saved: Frozen.of(start), design: Frozen.of(opened), cursor, middle }
 }

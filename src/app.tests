@@ -98,7 +98,7 @@ fn App.perform(edit self, command: Command) {
 }
 
 test "the editor agrees with a plain model" (changes: List<Change>, commands: List<Command>) {
-  var state = App.new(field_after(changes))
+  var state = App.new(field_after(changes), :no_color)
   start = sheet_of(field_after(changes))
   var model = Model { sheets: [start], saved: start, cursor: state.cursor }
   for command in commands {
@@ -111,13 +111,13 @@ test "the editor agrees with a plain model" (changes: List<Change>, commands: Li
 }
 
 test "a square that's moved is an unsaved change, though the counts are the same" {
-  var state = App.new(Field.border(1, 1, 1))
+  var state = App.new(Field.border(1, 1, 1), :no_color)
   for command in [Command.act, :move(:right), :move_and_act(:right)] { state.perform(command) }
   expect state.field().squares.size == 1 and state.has_unsaved_changes()
 }
 
 test "away from a hint, a join only goes to the nearest one" {
-  var state = App.new(first_field())
+  var state = App.new(first_field(), :no_color)
   state.move(each(-3, 4, 9, 20), each(-2, 5, 12))
   from = state.cursor
   spots = suggestions(Weave.of(first_field())).map(hint => hint.at())
@@ -128,5 +128,5 @@ test "away from a hint, a join only goes to the nearest one" {
 }
 
 test "an empty plan opens with the cursor on a square to paint" {
-  expect App.new(Field.new()).action() == :paint
+  expect App.new(Field.new(), :no_color).action() == :paint
 }

@@ -1,5 +1,4 @@
 // Paints the knot on the screen, with its walls, its hints and the cursor.
-import colors { ColorSupport }
 import extra/tui { Color, Frame, Style }
 import ./design { Design }
 import ./flow { Flow }
@@ -22,7 +21,6 @@ const blank_braille = 0x2800
 pub data Board {
   design: read Design,
   middle: Point,
-  palette: ColorSupport,
   zoom: Zoom = :close,
   flow: Flow = Flow.still(),
 }
@@ -67,9 +65,9 @@ fn Board.block_cell(self, top: Pixel?, bottom: Pixel?) -> (Text, Style) {
     pixel = half else continue
     ink = @ink_of(pixel.stitch)
     if pixel.is_shadow {
-      style.background = inks.shadow(ink, @palette) else :usual
+      style.background = inks.shadow(ink, @design.palette) else :usual
     } else {
-      style.color = inks.color(ink, @palette)
+      style.color = inks.color(ink, @design.palette)
     }
   }
 
@@ -92,7 +90,7 @@ fn Board.braille_cell(self, pixels: Picture, left: Int, top: Int) -> (Text, Styl
 
   ink = dot_inks.max_by(one => dot_inks.count(other => other == one)) else return (" ", Style {})
   glyph = Char.of(code) else panic("every Braille pattern is a character")
-  ("{glyph}", Style { color: inks.color(ink, @palette) })
+  ("{glyph}", Style { color: inks.color(ink, @design.palette) })
 }
 
 // Draws the walls, the hints and a dot in each square that isn't painted.
@@ -125,7 +123,7 @@ pub fn Board.draw_marks(self, edit frame: Frame) {
 fn Board.hint_style(self, hint: Join) -> Style {
   if hint.wall is none { return Style { bold: true } }
   upper = if hint.first.passes_over() { hint.first } else { hint.second }
-  Style { color: inks.color(@ink_of(upper.stitch), @palette), reverse: true }
+  Style { color: inks.color(@ink_of(upper.stitch), @design.palette), reverse: true }
 }
 
 pub fn Board.draw_cursor(self, edit frame: Frame, at: Point) {

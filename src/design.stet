@@ -1,4 +1,5 @@
 // A field with all that's worked out from it.
+import colors { ColorSupport }
 import ./field { Field, is_rewalled }
 import ./grid { Point, Stitch }
 import ./inks { Ink, carried_over }
@@ -7,6 +8,7 @@ import ./weave { Weave }
 
 pub type Design {
   pub readonly woven: Weave,
+  pub readonly palette: ColorSupport,
   pub readonly inks: List<Ink>,
   pub readonly hints: List<Join>,
 }
@@ -15,15 +17,17 @@ pub type Design {
   claim every hint in @hints { hint.fits(@woven) }
   claim is_complete(@hints, @woven)
 
-pub fn Design.new(take start: Field) -> Design {
+pub fn Design.new(take start: Field, palette: ColorSupport) -> Design {
   woven = Weave.of(start)
-  Design { inks: List.filled_by(woven.loops.size, ink => ink), hints: suggestions(woven), woven }
+  inks: List<Ink> = List.filled_by(woven.loops.size, ink => ink)
+  Design { inks, hints: suggestions(woven), woven, palette }
 }
 
 pub fn Design.loop_count(self) -> Size { @woven.loops.size }
 
 pub fn Design.changed_to(self, take woven: Weave) -> Design {
-  Design { inks: carried_over(@woven, @inks, woven), hints: suggestions(woven), woven }
+  inks = carried_over(@woven, @inks, woven, @palette)
+  Design { inks, hints: suggestions(woven), woven, palette: @palette }
 }
 
 pub fn Design.hint_at(self, at: Point) -> Join? { @hints.first_where(hint => hint.at() == at) }

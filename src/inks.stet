@@ -26,6 +26,9 @@ const favorites: List<Rgb> = [
 const indexed_colors = bright_indexed_colors()
 const basic_colors: List<u8> = [11, 14, 9, 10, 13, 12, 3, 6, 1, 2, 5, 4]
 
+// The 80 even levels from 96 up make this many more colors, of which none is an indexed one.
+const even_color_count = 512_000
+
 // The favorites, and then every other bright color that a 256-color terminal has.
 fn bright_indexed_colors() -> List<Rgb> {
   levels: [u8; 6] = [0, 95, 135, 175, 215, 255]
@@ -43,36 +46,52 @@ fn bright_indexed_colors() -> List<Rgb> {
 fn rgb(ink: Ink) -> Rgb {
   if indexed_colors.get(ink) is some(indexed) { return indexed }
 
-  // The 80 even levels from 96 up make 512,000 more colors, of which none is an indexed one.
-  shuffled = ink % 512_000 * 195_571
+  shuffled = ink % even_color_count * 195_571
   (even_level(shuffled / 6400), even_level(shuffled / 80), even_level(shuffled))
 }
 
 fn even_level(digits: Int) -> u8 { u8(96 + digits % 80 * 2) }
 
+// The inks below this all look different. After that, the colors start again.
+pub table color_count(palette: ColorSupport) -> Size {
+  :ansi16                            => basic_colors.size
+  :ansi256                           => indexed_colors.size
+  :true_color or :no_color or :plain => even_color_count
+}
+
 pub fn color(ink: Ink, palette: ColorSupport) -> Color {
-  if palette is :ansi16 { return :numbered(basic_colors[ink % basic_colors.size]) }
-  (red, green, blue) = rgb(ink)
+  shown = ink % color_count(palette)
+  if palette is :ansi16 { return :numbered(basic_colors[shown]) }
+  (red, green, blue) = rgb(shown)
   :rgb(red, green, blue)
 }
 
 // Returns none if the terminal has too few colors to show a shadow.
 pub fn shadow(ink: Ink, palette: ColorSupport) -> Color? {
   if not palette is :ansi256 | :true_color { return none }
-  (red, green, blue) = rgb(ink)
+  (red, green, blue) = rgb(ink % color_count(palette))
   :rgb(red / 2, green / 2, blue / 2)
 }
 
 // Chooses an ink for each loop after a change, so that colors change as little as they can. Longer
 // loops choose first, and each asks for an ink that some part of it had before.
-pub fn carried_over(before: Weave, old_inks: [Ink], after: Weave) -> List<Ink> {
+pub fn carried_over(
+  before: Weave,
+  old_inks: [Ink],
+  after: Weave,
+  palette: ColorSupport,
+) -> List<Ink> {
   require old_inks.size == before.loops.size
   claim result.size == after.loops.size
+
+  // An ink that's left from when the colors had run out may look just like a lower one.
+  has_enough_colors = after.loops.size <= color_count(palette)
+  reusable = old_inks.map(ink => if has_enough_colors { ink % color_count(palette) } else { ink })
 
   var kept = Map<Size, Ink>(), taken = Set<Ink>()
   indexes = List.filled_by(after.loops.size, index => index)
   for index in indexes.sorted_by(index => -after.loops[index].size) {
-    had = after.loops[index].filter_map(step => before.loop_of(step.stitch)).map(i => old_inks[i])
+    had = after.loops[index].filter_map(step => before.loop_of(step.stitch)).map(i => reusable[i])
     if had.first_where(ink => not taken.has(ink)) is some(ink) {
       kept[index] = ink
       taken.add(ink)

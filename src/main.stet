@@ -20,7 +20,7 @@ Options is cli.Cli { folder as "FOLDER" }
 const time_to_stop = 5s
 
 fn open(folder: Path) -> App {
-  var state = App.new(storage.load(folder) else app.first_field())
+  var state = App.new(storage.load(folder) else app.first_field(), terminal.palette(:output))
   if storage.has_rescued_plan(folder) {
     state.notice = "To open interrupted work, rename knot-unsaved.txt to knot-plan.txt and restart."
   }
@@ -30,11 +30,10 @@ fn open(folder: Path) -> App {
 
 // Takes over the terminal, runs the view until it ends, and then puts the terminal back.
 fn run_on_screen(edit state: App, folder: Path) -> ui.Ending {
-  palette = terminal.palette(:output)
   options = ui.Options { uses_mouse: false, uses_alt: false }
   (ending, received) = terminal.full_screen(time_to_stop, screen => with ScreenIo = screen.io() {
     ui.run(edit state, options, (edit draft, edit provider) => with ui.View = edit provider {
-      view.show(edit draft, palette)
+      view.show(edit draft)
       saving.handle_keys(edit draft, folder)
     })
   })

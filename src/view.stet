@@ -1,5 +1,4 @@
 // What the screen shows, and what each key does.
-import colors { ColorSupport }
 import extra/term_ui as ui
 import extra/tui { Key, Run, Style }
 import ./app { App }
@@ -35,9 +34,9 @@ table Direction | arrow: Key | letter: Char | across: Int | downward: Int {
   right         | :right     | 'l'          | 1           | 0
 }
 
-pub fn show(edit state: App, palette: ColorSupport) {
-  ui.styled_text(title(state, palette), wraps: false)
-  knot(edit state, palette)
+pub fn show(edit state: App) {
+  ui.styled_text(title(state), wraps: false)
+  knot(edit state)
   ui.label(" {status(state)}")
   ui.label(
     " Arrows move  Tab hint  Enter join  p paint  x cut  s save  q quit  ? more",
@@ -84,7 +83,7 @@ fn help_dialog(edit state: App) {
   })
 }
 
-fn title(state: App, palette: ColorSupport) -> List<Run> {
+fn title(state: App) -> List<Run> {
   count = state.design.loop_count()
   summary = match count {
     0 => "Nothing is painted"
@@ -98,7 +97,7 @@ fn title(state: App, palette: ColorSupport) -> List<Run> {
   ]
 
   for ink in state.design.inks.sorted().first_items(max_swatches) {
-    runs.push(Run { text: " ██", style: Style { color: inks.color(ink, palette) } })
+    runs.push(Run { text: " ██", style: Style { color: inks.color(ink, state.design.palette) } })
   }
 
   if count > max_swatches { runs.push(Run { text: " …" }) }
@@ -120,7 +119,7 @@ fn title(state: App, palette: ColorSupport) -> List<Run> {
 // From afar there's no room for marks between the ribbons.
 fn are_marks_visible(state: App) -> Bool { state.shows_marks and not state.is_zoomed_out }
 
-fn knot(edit state: App, palette: ColorSupport) {
+fn knot(edit state: App) {
   zoom: Zoom = if state.is_zoomed_out { :far } else { :close }
   ui.with_size((columns, rows) => {
     // The size is zero until the screen has been laid out.
@@ -130,14 +129,7 @@ fn knot(edit state: App, palette: ColorSupport) {
     }
 
     ui.canvas((edit frame) => {
-      shown = Board {
-        design: state.design.value,
-        middle: state.middle,
-        palette,
-        zoom,
-        flow: state.flow,
-      }
-
+      shown = Board { design: state.design.value, middle: state.middle, zoom, flow: state.flow }
       shown.draw_ribbon(edit frame)
       if are_marks_visible(state) { shown.draw_marks(edit frame) }
       shown.draw_cursor(edit frame, state.cursor)

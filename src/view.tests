@@ -1,22 +1,21 @@
 // A Session runs the view with no terminal.
+import colors { ColorSupport }
 import ./plan
 
 type Sitting { state: App, session: ui.Session }
 
 fn Sitting.new(size: (Int, Int) = (80, 24)) -> Sitting {
-  Sitting { state: App.new(app.first_field()), session: ui.Session.new(size) }
+  Sitting { state: App.new(app.first_field(), :no_color), session: ui.Session.new(size) }
 }
 
 fn Sitting.of(rows: Str) -> Sitting {
-  Sitting { ..Sitting.new(), state: App.new(plan.parse("Knotwork plan\n{rows}")) }
+  Sitting { ..Sitting.new(), state: App.new(plan.parse("Knotwork plan\n{rows}"), :no_color) }
 }
 
 // Returns the text on the screen after these keys.
 fn Sitting.press(edit self, keys: Str) -> Text {
   @session.send_keys(keys, uses_alt: false)
-  frame = @session.render((edit provider) => with ui.View = edit provider {
-    show(edit @state, :no_color)
-  })
+  frame = @session.render((edit provider) => with ui.View = edit provider { show(edit @state) })
 
   frame.text()
 }
@@ -147,4 +146,15 @@ test "the colors settle within a second of a join, and then nothing is redrawn" 
   }
 
   expect not sitting.state.flow.is_running() and sitting.session.next_timeout() is none
+}
+
+test "colors stop repeating as soon as there are enough for the loops" {
+  (palette, count) = each((ColorSupport.ansi16, 12), (:ansi256, 186))
+  var state = App.new(plan.parse("Knotwork plan\n#{"|#".repeat(count + 10)}"), palette)
+  while state.design.loop_count() > count { state.join() }
+  shown = state.design.inks.map(ink => {
+    tui.format_runs([Run { text: "█", style: Style { color: inks.color(ink, palette) } }], palette)
+  })
+
+  expect Set.of(shown).size == count
 }
