@@ -2,7 +2,7 @@
 import colors { ColorSupport }
 import ./field { Field, is_rewalled }
 import ./grid { Point, Stitch }
-import ./inks { Ink, carried_over }
+import ./inks { Ink, are_distinct, carried_over }
 import ./joins { Join, is_complete, suggestions }
 import ./weave { Weave }
 
@@ -12,7 +12,7 @@ pub type Design {
   pub readonly inks: List<Ink>,
   pub readonly hints: List<Join>,
 }
-  claim @inks.size == @woven.loops.size
+  claim @inks.size == @woven.loops.size and are_distinct(@inks, @palette)
   // No hint is ever left over from an earlier weave, and none is missing.
   claim every hint in @hints { hint.fits(@woven) }
   claim is_complete(@hints, @woven)

@@ -73,6 +73,12 @@ pub fn shadow(ink: Ink, palette: ColorSupport) -> Color? {
   :rgb(red / 2, green / 2, blue / 2)
 }
 
+// No two inks are the same, and if the terminal has a color for each, they look different too.
+pub spec fn are_distinct(inks: [Ink], palette: ColorSupport) -> Bool {
+  inks.all_distinct(ink => ink)
+    and (inks.size > color_count(palette) or every ink in inks { ink < color_count(palette) })
+}
+
 // Chooses an ink for each loop after a change, so that colors change as little as they can. Longer
 // loops choose first, and each asks for an ink that some part of it had before.
 pub fn carried_over(
@@ -82,7 +88,7 @@ pub fn carried_over(
   palette: ColorSupport,
 ) -> List<Ink> {
   require old_inks.size == before.loops.size
-  claim result.size == after.loops.size
+  claim result.size == after.loops.size and are_distinct(result, palette)
 
   // An ink that's left from when the colors had run out may look just like a lower one.
   has_enough_colors = after.loops.size <= color_count(palette)
@@ -91,6 +97,11 @@ pub fn carried_over(
   var kept = Map<Size, Ink>(), taken = Set<Ink>()
   indexes = List.filled_by(after.loops.size, index => index)
   for index in indexes.sorted_by(index => -after.loops[index].size) {
+    invariant is_one_to_one(kept)
+    invariant every i, ink in kept {
+      i < after.loops.size and taken.has(ink) and reusable.has(ink)
+    }
+
     had = after.loops[index].filter_map(step => before.loop_of(step.stitch)).map(i => reusable[i])
     if had.first_where(ink => not taken.has(ink)) is some(ink) {
       kept[index] = ink
@@ -98,12 +109,53 @@ pub fn carried_over(
     }
   }
 
-  var chosen = List<Ink>(), unused: Ink = 0
-  for index in 0..after.loops.size {
-    while taken.has(unused) { unused += 1 }
+  filled_in(kept, after.loops.size)
+}
+
+spec fn is_one_to_one(inks: Map<Size, Ink>) -> Bool {
+  every i, a in inks {
+    every j, b in inks { i == j or a != b }
+  }
+}
+
+// Gives the lowest free ink to each loop that hasn't kept one.
+fn filled_in(kept: Map<Size, Ink>, loop_count: Size) -> List<Ink> {
+  proved require is_one_to_one(kept), every i, _ in kept { i < loop_count }
+  claim result.size == loop_count and result.all_distinct(ink => ink)
+  claim every i, ink in result {
+    if kept.has(i) { ink == kept[i] } else { ink < loop_count }
+  }
+
+  var chosen = List<Ink>(), taken = Set.of(kept.values()), unused: Ink = 0
+  spec var served = kept.keys()
+  for index in 0..loop_count {
+    invariant chosen.size == index and chosen.all_distinct(ink => ink)
+    invariant every i, ink in chosen {
+      if kept.has(i) { ink == kept[i] } else { ink < loop_count }
+    }
+
+    invariant every ink in chosen { taken.has(ink) }
+    invariant every i, ink in kept { taken.has(ink) and (i < index or not chosen.has(ink)) }
+    invariant every ink in 0..unused { taken.has(ink) }
+    invariant taken.size <= served.size and served.all_distinct(i => i)
+    invariant every i in served { i < index or kept.has(i) }
+
+    while taken.has(unused) {
+      invariant every ink in 0..unused { taken.has(ink) }
+
+      unused += 1
+    }
+
     ink = kept.get(index) else unused
     taken.add(ink)
     chosen.push(ink)
+
+    // Each lower ink belongs to another loop, so a new ink is less than the number of loops.
+    if not kept.has(index) {
+      spec served += [index]
+      proof pigeonhole_in_range(served, i => i, 0, loop_count)
+      proof pigeonhole(range_list(0, ink + 1), i => i, taken.keys().map(i => Int(i)))
+    }
   }
 
   chosen

@@ -4,7 +4,27 @@ import ./samples { Change, field_after }
 fn woven(row: Str) -> Weave { Weave.of(plan.parse("Knotwork plan\n{row}")) }
 
 test "no two inks share a color" {
-  expect Set.of(List.filled_by(100_000, ink => rgb(ink))).size == 100_000
+  expect color_count(:true_color) == 512_000
+  expect Set.of(List.filled_by(512_000, ink => color(ink, :true_color))).size == 512_000
+}
+
+// What a terminal is sent to show this color.
+fn as_sent(shown: Color, palette: ColorSupport) -> Text {
+  tui.format_runs([tui.Run { text: "█", style: tui.Style { color: shown } }], palette)
+}
+
+test "all of a terminal's inks still differ once they're fitted to it" {
+  (palette, count) = each((ColorSupport.ansi16, 12), (:ansi256, 186))
+  expect color_count(palette) == count
+  expect Set.of(List.filled_by(count, ink => as_sent(color(ink, palette), palette))).size == count
+}
+
+test "with 256 colors, no shadow looks like any lit ribbon" {
+  all = List.filled_by(color_count(:ansi256), ink => ink)
+  lit = Set.of(all.map(ink => as_sent(color(ink, :ansi256), :ansi256)))
+  expect all.all(
+    ink => shadow(ink, :ansi256) is some(dark) and not lit.has(as_sent(dark, :ansi256))
+  )
 }
 
 test "a loop that a change leaves alone keeps its ink" {
