@@ -1,3 +1,4 @@
+import ./reading { inked_pixels, top_left }
 import ./samples { Change, field_after }
 import ./weave { Weave }
 
@@ -6,14 +7,7 @@ const whole = Window { left: -18, top: -18, width: 68, height: 68 }
 
 // Counts the separate strokes of a character drawing. Pixels that touch at a corner are joined.
 fn stroke_count(text: Str) -> Int {
-  var inked = Set<Point>(), count = 0
-  for row, line in text.lines() {
-    for x, char in line.char_list() {
-      if char is '█' | '▀' { inked.add(Point { x, y: 2 * row }) }
-      if char is '█' | '▄' { inked.add(Point { x, y: 2 * row + 1 }) }
-    }
-  }
-
+  var inked = inked_pixels(text), count = 0
   for start in inked.keys() {
     if inked.has(start) { count += 1 }
     var pending: List<Point> = [start]
@@ -49,6 +43,14 @@ test "the drawing breaks a ribbon just where it passes under" (changes: List<Cha
   })
 
   expect stroke_count(drawing(field)) == dives.sum(count => max(count, 1))
+}
+
+test "the drawing has ink in every painted square, and in no other" (changes: List<Change>) {
+  field = field_after(changes)
+  origin = top_left(field) else return
+  squares = inked_pixels(drawing(field))
+    .map(pixel => origin.moved((pixel.x + 1) / 4, (pixel.y + 1) / 4).square())
+  expect Set.of(squares) == Set.of(field.squares.map(square => some(square)))
 }
 
 test "a window shows its part of the whole picture" (

@@ -1,4 +1,5 @@
 // Fields for tests, with holes, islands and walls.
+import random
 import ./field { Field, Wall }
 import ./grid { Square }
 
@@ -18,6 +19,24 @@ pub fn field_after(changes: [Change]) -> Field {
       :cut(column, row) => field.cut(Square { column, row })
       :wall_on_right(column, row, wall) => add_wall(edit field, Square { column, row }, 1, 0, wall)
       :wall_below(column, row, wall) => add_wall(edit field, Square { column, row }, 0, 1, wall)
+    }
+  }
+
+  field
+}
+
+// A border of any size with scattered walls, which doesn't begin at the sheet's origin.
+pub fn card(columns: i32, rows: i32) -> Field {
+  var field = Field.new(), rng = random.new(1)
+  for square in Field.border(columns, rows, 2).squares {
+    field.paint(Square { column: square.column - 7, row: square.row + 3 })
+  }
+
+  for square in field.squares.keys() {
+    for (right, down) in [(1, 0), (0, 1)] {
+      if Wall.all.get(rng.below(8)) is some(wall) {
+        add_wall(edit field, square, right, down, wall)
+      }
     }
   }
 
