@@ -1,4 +1,6 @@
+import colors { ColorSupport }
 import ./plan
+import ./reading { Cell, cells_of }
 import ./samples { Change, field_after }
 
 fn design_of(rows: Str) -> Design { Design.new(plan.parse("Knotwork plan\n{rows}"), :no_color) }
@@ -53,4 +55,109 @@ test "from afar, a ring is drawn in dots" {
   var frame = Frame.new((4, 3))
   Board { design: knot, middle: Point { x: 1, y: 1 }, zoom: :far }.draw_ribbon(edit frame)
   expect trimmed(frame.text()) == ["⢀⣀⣀⡀", "⢸⣏⣹⡇", "⠈⠉⠉⠁"]
+}
+
+type Scroll = Int where -3 <= it <= 3
+
+// A frame of this size is a little smaller than a sample field, so its edges cut through the knot.
+const cramped = (37, 18)
+
+test "every hint, wall and empty square in view has its mark, and nothing else does" (
+  changes: List<Change>,
+  right: Scroll,
+  down: Scroll,
+) {
+  field = field_after(changes)
+  knot = Design.new(field, :true_color)
+  board = Board { design: knot, middle: Point { x: 5 + right, y: 5 + down } }
+  var frame = Frame.new(cramped)
+  board.draw_ribbon(edit frame)
+  ribbon = cells_of(frame)
+
+  var expected = copy frame
+  for y in -5..=15 {
+    for x in -5..=15 {
+      at = Point { x, y }
+      (column, row) = (4 * (x - right) - 3, 2 * (y - down) - 1)
+      if x % 2 != 0 and y % 2 != 0 and not field.is_painted(at) {
+        expected.put(column, row, "··", Style {})
+      }
+
+      if field.walls.get(at) == :level { expected.put(column - 2, row, "━━━━━━", Style {}) }
+      if field.walls.get(at) == :upright {
+        for line in row - 1..=row + 1 { expected.put(column, line, "▕▏", Style {}) }
+      }
+
+      if knot.hints.any(hint => hint.at() == at) { expected.put(column, row, "<>", Style {}) }
+    }
+  }
+
+  board.draw_marks(edit frame)
+  expect frame.text() == expected.text()
+
+  // A hint at a crossing has the color of the ribbon that it covers.
+  for at, cell in cells_of(frame) {
+    junction = Point { x: (at.x + 3) / 4 + right, y: (at.y + 1) / 2 + down }
+    if cell.glyph == '<' and not field.walls.has(junction) {
+      expect cell.style.reverse and cell.style.color == ribbon[at].style.color
+    }
+  }
+}
+
+// The pixels that a character lights, counted from its top left.
+fn lit_by(glyph: Char) -> List<(Int, Int)> {
+  match glyph {
+    ' ' => []
+    '▀' => [(0, 0)]
+    '▄' => [(0, 1)]
+    '█' => [(0, 0), (0, 1)]
+    else => {
+      // Unicode's bit for each Braille dot, in reading order.
+      bits = [0x01, 0x08, 0x02, 0x10, 0x04, 0x20, 0x40, 0x80]
+      List.filled_by(8, i => i).filter(i => (Int(glyph) & bits[i]) != 0).map(i => (i % 2, i / 2))
+    }
+  }
+}
+
+test "near or far, each character shows its pixels, in the color of the loop that has most" (
+  changes: List<Change>,
+  zoom: Zoom,
+  palette: ColorSupport,
+  right: Scroll,
+  down: Scroll,
+) {
+  knot = Design.new(field_after(changes), palette)
+  var frame = Frame.new(cramped)
+  Board { design: knot, middle: Point { x: 5 + right, y: 5 + down }, zoom }.draw_ribbon(edit frame)
+
+  (width, height, left, top) = if zoom is :close { (1, 2, 2, 1) } else { (2, 4, -16, -18) }
+  pixels = Picture.of(knot.woven.field, Window {
+    left: left + 4 * right,
+    top: top + 4 * down,
+    width: 74,
+    height: 72,
+  })
+
+  for at, cell in cells_of(frame) {
+    var lit = List<(Int, Int)>(), shades = List<Color>(), shadow: Color? = none
+    for i in 0..width * height {
+      pixel = pixels.at(at.x * width + i % width, at.y * height + i / width) else continue
+      ink = knot.inks[knot.woven.places[pixel.stitch].loop_index]
+      if pixel.is_shadow {
+        shadow = inks.shadow(ink, palette)
+      } else {
+        lit.push((i % width, i / width))
+        shades.push(inks.color(ink, palette))
+      }
+    }
+
+    if zoom is :close and lit.is_empty() and shadow is not none {
+      expect cell.style.color == shadow
+      continue
+    }
+
+    expect lit_by(cell.glyph) == lit
+    share = shades.count(shade => shade == cell.style.color)
+    expect shades.all(other => shades.count(shade => shade == other) <= share)
+  }
 }

@@ -1,4 +1,5 @@
 // These tests run the real main on a fake terminal. Time is simulated, so waiting takes no time.
+import colors { ColorSupport }
 import sockets { FakeSignals }
 import system { FakeDisk, FakeEnv, FakeLog, FakeStdin, FakeStdout }
 import unix { FakeTerminal }
@@ -127,6 +128,12 @@ test "nothing is rescued once it's saved" {
   run_as_written()
   expect run_with(" s\x03") == 130 and not io.exists("knot/knot-unsaved.txt")
   expect open("knot").notice == ""
+}
+
+test "the colors are chosen for the terminal" {
+  (name, palette) = each(("xterm", ColorSupport.ansi16), ("xterm-256color", :ansi256))
+  Env.vars["TERM"] = name
+  expect open("knot").design.palette == palette
 }
 
 test "a damaged plan is refused" {

@@ -1,4 +1,5 @@
 // Reads back what the program draws, for tests.
+import extra/tui { Frame, Style }
 import ./field { Field }
 import ./grid { Point }
 
@@ -19,4 +20,17 @@ pub fn inked_pixels(text: Str) -> Set<Point> {
   }
 
   inked
+}
+
+pub data Cell { glyph: Char = ' ', style: Style = Style {} }
+
+// Every cell of a frame, by its column and row.
+pub fn cells_of(frame: Frame) -> Map<Point, Cell> {
+  var cells = Map<Point, Cell>()
+  for y, runs in frame.runs() {
+    line = runs.flat_map(run => run.text.char_list().map(glyph => Cell { glyph, style: run.style }))
+    for x in 0..frame.columns { cells[Point { x, y }] = line.get(x) else Cell {} }
+  }
+
+  cells
 }

@@ -1,6 +1,8 @@
 // A Session runs the view with no terminal.
 import colors { ColorSupport }
+import ./design { Design }
 import ./plan
+import ./reading { cells_of }
 
 type Sitting { state: App, session: ui.Session }
 
@@ -12,13 +14,13 @@ fn Sitting.of(rows: Str) -> Sitting {
   Sitting { ..Sitting.new(), state: App.new(plan.parse("Knotwork plan\n{rows}"), :no_color) }
 }
 
-// Returns the text on the screen after these keys.
-fn Sitting.press(edit self, keys: Str) -> Text {
+fn Sitting.frame_after(edit self, keys: Str) -> tui.Frame {
   @session.send_keys(keys, uses_alt: false)
-  frame = @session.render((edit provider) => with ui.View = edit provider { show(edit @state) })
-
-  frame.text()
+  @session.render((edit provider) => with ui.View = edit provider { show(edit @state) })
 }
+
+// Returns the text on the screen after these keys.
+fn Sitting.press(edit self, keys: Str) -> Text { @frame_after(keys).text() }
 
 fn Sitting.rows(self) -> Text { plan.write(@state.field()).lines()[1..].join("\n") }
 
@@ -157,4 +159,29 @@ test "colors stop repeating as soon as there are enough for the loops" {
   })
 
   expect Set.of(shown).size == count
+}
+
+test "once the colors settle, the title and the knot both show one for each loop" {
+  var sitting = Sitting.new()
+  sitting.state = App.new(app.first_field(), each(ColorSupport.ansi16, :true_color))
+  (keys, count) = each(("", 4), ("\r", 3), ("\r\r\rz", 2), ("\r\r\ruz", 3), ("\rur", 3))
+  _ = sitting.press(keys)
+  while sitting.state.flow.is_running() { sitting.state.flow.advance() }
+
+  var in_title = Set<tui.Color>(), in_knot = Set<tui.Color>()
+  for at, cell in cells_of(sitting.frame_after("")) {
+    if cell.style.color is :usual { continue }
+    if at.y == 0 {
+      in_title.add(cell.style.color)
+    } else if not is_shadow(sitting.state.design.value, cell.style.color) {
+      in_knot.add(cell.style.color)
+    }
+  }
+
+  expect sitting.press("").contains("{count} loops")
+  expect in_title.size == count and in_knot == in_title
+}
+
+fn is_shadow(shown: Design, color: tui.Color) -> Bool {
+  shown.inks.any(ink => inks.shadow(ink, shown.palette) == color)
 }
