@@ -64,6 +64,14 @@ test "a knot is saved, and opens again" {
   expect io.read_text("knot/knot-plan.txt") == figure_of_eight
 }
 
+test "a design in a named folder is opened and saved there" {
+  run_as_written()
+  Env.arguments = ["easter"]
+  Fs.write_file("easter/knot-plan.txt", figure_of_eight)
+  expect run_with(" sq") == 0 and not io.exists("knot")
+  expect io.read_text("easter/knot-plan.txt") == two_rings
+}
+
 test "quitting without saving writes nothing" {
   run_as_written()
   expect run_with(each("q", " uq", " qn", " q\x1bqn")) == 0 and not io.exists("knot")

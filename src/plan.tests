@@ -1,5 +1,6 @@
 import ./picture
-import ./samples { Change, field_after }
+import ./reading { top_left }
+import ./samples { Change, card, field_after }
 
 const sample = "Knotwork plan\n#|#-#\n-   |\n# . #\n"
 
@@ -26,6 +27,33 @@ test "a plan opens as the same knot" (changes: List<Change>) {
   opened = parse(write(field))
   expect picture.drawing(opened) == picture.drawing(field)
   expect opened.squares.size == field.squares.size and opened.walls.size == field.walls.size
+}
+
+fn expect_exact_round_trip(field: Field) {
+  origin = top_left(field) else return
+  opened = parse(write(field))
+  expect Set.of(opened.squares.map(square => square.center().moved(origin.x, origin.y)))
+    == Set.of(field.squares.map(square => square.center()))
+  expect Map.of_pairs(opened.walls.map((at, wall) => (at.moved(origin.x, origin.y), wall)))
+    == field.walls
+}
+
+test "each square and wall comes back in its place" (changes: List<Change>) {
+  expect_exact_round_trip(field_after(changes))
+}
+
+test "so do those of a whole card" { expect_exact_round_trip(card(140, 90)) }
+
+test "a plan with one wrong mark is refused at that mark, or read as it's written" {
+  (line, column, mark) = (each(1..=3), each(0..5), each("#", "|", "-", "?"))
+  var lines: List<Text> = [heading, "# # .", "     ", "# . ."]
+  lines[line] = lines[line][..column] + mark + lines[line][column + 1..]
+  field = parse(lines.join("\n")) catch e {
+    expect e == :misplaced(line + 1, column + 1)
+    return
+  }
+
+  expect mark_at(field, Point { x: column + 1, y: line }) == mark
 }
 
 test "any text is either refused or read in full" (text: Text) {
