@@ -19,6 +19,12 @@ test "all of a terminal's inks still differ once they're fitted to it" {
   expect Set.of(List.filled_by(count, ink => as_sent(color(ink, palette), palette))).size == count
 }
 
+test "a shadow is its own ribbon's color at half the brightness" (ink: Ink) {
+  palette = each(ColorSupport.ansi256, :true_color)
+  :rgb(red, green, blue) = color(ink, palette) else panic("it has no channels")
+  expect shadow(ink, palette) == :rgb(red / 2, green / 2, blue / 2)
+}
+
 test "with 256 colors, no shadow looks like any lit ribbon" {
   all = List.filled_by(color_count(:ansi256), ink => ink)
   lit = Set.of(all.map(ink => as_sent(color(ink, :ansi256), :ansi256)))

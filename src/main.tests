@@ -3,6 +3,7 @@ import colors { ColorSupport }
 import sockets { FakeSignals }
 import system { FakeDisk, FakeEnv, FakeLog, FakeStdin, FakeStdout }
 import unix { FakeTerminal }
+import ./plan
 
 with Env = FakeEnv.new(),
   Fs, Disk, FileInfo, FileControl = FakeDisk.new(),
@@ -130,6 +131,12 @@ test "every kind of change outlives Ctrl-C, even in a dialog" {
   expect run_with("{keys}{each("", "q", "?")}\x03") == 130
   expect io.read_text("knot/knot-unsaved.txt") == expected
   expect io.read_text("knot/knot-plan.txt") == figure_of_eight
+}
+
+test "Esc goes back from the question, and a new design is rescued too" {
+  run_as_written()
+  expect run_with("\rq\x1b\r\r\x03") == 130
+  expect plan.parse(io.read_text("knot/knot-unsaved.txt")).walls.size == 2
 }
 
 test "nothing is rescued once it's saved" {

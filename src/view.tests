@@ -185,3 +185,32 @@ test "once the colors settle, the title and the knot both show one for each loop
 fn is_shadow(shown: Design, color: tui.Color) -> Bool {
   shown.inks.any(ink => inks.shadow(ink, shown.palette) == color)
 }
+
+test "a join's old color is still on the ribbon at first" {
+  var sitting = Sitting { ..Sitting.new(), state: App.new(app.first_field(), :ansi16) }
+  shown = cells_of(sitting.frame_after("\r")).map((_, cell) => cell.style.color)
+  expect Set.of(shown.filter(color => color is not :usual)).size == 4
+}
+
+test "the title has the exact count, however many swatches fit" {
+  count = each(2, 6, 7, 120)
+  var sitting = Sitting.of("#{"|#".repeat(count - 1)}")
+  heading = copy sitting.press("").lines()[0]
+  expect heading.contains(" {count} loops") and heading.contains("…") == (count > 6)
+}
+
+test "each arrow and its letter move by half a square" {
+  (keys, right, down) =
+    each(("\x1b[Dh", -2, 0), ("\x1b[Bj", 0, 2), ("\x1b[Ak", 0, -2), ("\x1b[Cl", 2, 0))
+  var sitting = Sitting.of("#")
+  _ = sitting.press(keys)
+  expect (sitting.state.cursor.x, sitting.state.cursor.y) == (1 + right, 1 + down)
+}
+
+test "the status line says how Enter would join the loops, after any notice" {
+  (rows, means) = each(("#|#", "by taking this wall away"), ("# #\n\n# #", "with a wall here"))
+  var sitting = Sitting.of(rows)
+  sitting.state.notice = "Saved"
+  expect sitting.press("").contains("Saved")
+  expect sitting.press("lh").contains("Enter joins two loops {means}.")
+}
