@@ -130,10 +130,6 @@ fn filled_in(kept: Map<Size, Ink>, loop_count: Size) -> List<Ink> {
   spec var served = kept.keys()
   for index in 0..loop_count {
     invariant chosen.size == index and chosen.all_distinct(ink => ink)
-    invariant every i, ink in chosen {
-      if kept.has(i) { ink == kept[i] } else { ink < loop_count }
-    }
-
     invariant every ink in chosen { taken.has(ink) }
     invariant every i, ink in kept { taken.has(ink) and (i < index or not chosen.has(ink)) }
     invariant every ink in 0..unused { taken.has(ink) }

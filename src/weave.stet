@@ -76,6 +76,7 @@ fn follow(field: Field, start: Step) -> List<Step> {
   spec stitches = field.stitches()
   var route: List<Step> = [start]
   loop {
+    // Each step uses up one of the painted stitches, so this can't go on forever.
     invariant every step in route { field.has_ribbon(step) }
     invariant has_no_repeats(route)
     decreases stitches.size - route.size

@@ -80,8 +80,6 @@ proof fn new_loop_has_partner(splice: Splice, i: Int) {
 
   route = splice.after.loops[i]
   old_loop_stays_whole(splice, route[0].stitch)
-  old_loop_stays_whole(splice, splice.a.stitch)
-  old_loop_stays_whole(splice, splice.b.stitch)
   the_two_join(splice)
 }
 
@@ -121,7 +119,6 @@ proof fn the_two_join(splice: Splice) {
   claim label(splice.after, splice.a.stitch) == label(splice.after, splice.b.stitch)
 
   onward = splice.after.field.next(splice.a)
-  keeps_label(splice.before, splice.a)
 
   // a now leads to a different stitch, which can only be one of b's two.
   keeps_label(splice.after, splice.a)
@@ -183,10 +180,8 @@ proof fn passes_once(splice: Splice, i: Int, cut: Int, k: Int) {
 
   route = splice.before.loops[i]
   if route[k].end() == splice.a.end() {
-    prove is_loop(splice.before.field, route)
     arrives_by_either(splice, route[cut])
     arrives_by_either(splice, route[k])
-    runs_both_ways(splice.before.field, splice.a)
     prove route[k] == route[cut] or route[k] == route[cut + 1].reversed()
   }
 }

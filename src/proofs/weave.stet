@@ -51,11 +51,9 @@ pub proof fn stays_in_loop(
 
   if places.get(step.stitch) is some(place) {
     route = loops[place.loop_index]
-    prove is_loop(field, route)
     if route[place.position] != step {
       // Against the loop's direction, the ribbon leads back to the stitch before.
       before = if place.position > 0 { place.position - 1 } else { route.size - 1 }
-      prove field.next(route[before]) == step.reversed()
       runs_both_ways(field, route[before])  // This turns that step around.
     }
   }
