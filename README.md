@@ -45,13 +45,27 @@ For any painted area and any walls:
 - No ribbon has a loose end. Each one stays in the painted area, and comes back to where it began (src/weave.stet).
 - The loop count is exact. Every piece of ribbon in the painted area comes exactly once, in exactly one of the loops that are counted (src/weave.stet).
 - Every suggested move can be taken, changes just its own junction, and lowers the count by exactly one (src/joins.stet and src/design.stet).
+- Wherever one move would lower the count, there's a suggestion. When none is left, squares that share a side are all in one strand (src/proofs/hints.stet).
+- Painting adds just that square. Cutting removes just that square and the walls on its sides. Every wall stands between two painted squares (src/field.stet).
+
+Three more proofs cover part of a job:
+
+- No two loops have the same ink, which is a color's number. While the terminal has colors enough for the loops, every ink is within its range (src/inks.stet and src/design.stet). That those inks look different is only tested, for all of them, with 16 colors, 256 and full color.
+- A save that reports success has written all three files from the current knot, and one that fails leaves the changes unsaved (src/storage.stet and src/saving.stet). The files' names and what they say are only tested.
+- `q` quits with unsaved changes only after a save that worked, or after `n` (src/saving.stet). Noticing that there are changes is only tested.
 
 ## What's only tested
 
-The proofs are about the weave, and not about how it's shown. These are tested:
+The proofs don't cover how the weave is shown. These are tested, mostly on generated fields:
 
-- The screen, the drawing and the guide show that weave, with a gap just where a ribbon passes under.
-- No two loops have the same color.
-- There's a suggestion until each patch of paint is one strand.
-- A saved plan opens as the same knot, and a save that fails leaves the old plan or the new one.
-- The keys, undo and redo, and a panel of 10,000 squares in the built program.
+- The drawing has a gap just where a ribbon passes under, and no ink in a square that's cut out.
+- The guide's routes, its chart and the drawing agree with each other and with the walls at every junction, on cards up to 360 squares wide.
+- The screen shows each ribbon in its loop's color, near and far, and every wall and `<>` that's in view. From afar, a character that two loops share has the color of the one with more dots.
+- A saved plan opens with the same squares and walls. A crash, a failing disk or a second sitting leaves each file whole.
+- Painting, cutting, walls, undo, redo and what counts as unsaved agree with a plain model.
+- The keys, and that unsaved changes outlive Ctrl-C, a signal and a closed terminal.
+- A panel of 10,000 squares in the built program.
+
+## What's checked as it runs
+
+Indexes, arithmetic and a few conditions on calls, such as that a stitch is painted when its ink is looked up, are checked at run time. It isn't proved that they never fail.
