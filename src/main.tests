@@ -139,6 +139,18 @@ test "Esc goes back from the question, and a new design is rescued too" {
   expect plan.parse(io.read_text("knot/knot-unsaved.txt")).walls.size == 2
 }
 
+test "a second interruption leaves the first one's work alone" {
+  run_as_written()
+  write_plan(figure_of_eight)
+  expect run_with("pj\x03") == 130 and run_with(" \x03") == 130
+  expect io.read_text("knot/knot-unsaved.txt") == "Knotwork plan\n# #\n\n. #\n"
+  expect io.read_text("knot/knot-unsaved-2.txt") == two_rings
+  expect Log.lines.any(line => line.contains("knot-unsaved-2.txt"))
+
+  io.remove("knot/knot-unsaved.txt")
+  expect open("knot").notice.contains("knot-unsaved-2.txt")
+}
+
 test "nothing is rescued once it's saved" {
   run_as_written()
   expect run_with(" s\x03") == 130 and not io.exists("knot/knot-unsaved.txt")
