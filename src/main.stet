@@ -16,6 +16,9 @@ data Options { folder: cli.File? }
 
 Options is cli.Cli { folder as "FOLDER" }
 
+// Only a save, which the user asks for, can replace or remove a file.
+claim never uses files except [files.read, io.make_folders, io.save_new, storage.save]
+
 // How long the program has to finish after a signal such as SIGTERM.
 const time_to_stop = 5s
 

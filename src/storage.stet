@@ -39,6 +39,12 @@ pub fn save(folder: Path, woven: Weave) {
     }
   }
 
+  // It replaces no other file.
+  claim never uses files except [io.make_folders, io.save]
+  claim before io.save(path, _, _) {
+    path == plan_file(folder) or path == drawing_file(folder) or path == guide_file(folder)
+  }
+
   io.make_folders(folder)
   io.save(plan_file(folder), plan.write(woven.field))
   io.save(drawing_file(folder), picture.drawing(woven.field))
