@@ -21,6 +21,6 @@
 - Colors repeat only while there are more loops than the terminal has colors for: 12 with 16 colors, 186 with 256, and 512,000 with full color. Without color, gaps still show over and under.
 - Each square that a brush changes is one step to undo.
 - Zoomed out, walls and hints aren't drawn, but every key still works.
-- `q` asks before it drops unsaved changes. After Ctrl-C, a signal or a closed terminal, they're written to knot-unsaved.txt, which replaces any earlier one. Each start mentions that file until it's renamed or removed.
+- `q` asks before it drops unsaved changes. After Ctrl-C, a signal or a closed terminal, they're written to knot-unsaved.txt, or if that's taken to knot-unsaved-2.txt, and so on. Each start mentions those files until they're renamed or removed.
 - A knot can be saved with any number of loops. The plan is written first and each file is replaced whole, so after a failed save the drawing or the guide may be older than the plan. Once a save of changes has failed, the knot counts as unsaved until a save succeeds, even if they're undone. If two sittings share a folder, the last save wins.
 - A damaged plan is refused, with the place of the mistake and exit code 1, and is left as it is.

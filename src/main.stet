@@ -24,8 +24,9 @@ const time_to_stop = 5s
 
 fn open(folder: Path) -> App {
   var state = App.new(storage.load(folder) else app.first_field(), terminal.palette(:output))
-  if storage.has_rescued_plan(folder) {
-    state.notice = "To open interrupted work, rename knot-unsaved.txt to knot-plan.txt and restart."
+  names = storage.names_set_aside(folder)
+  if not names.is_empty() {
+    state.notice = "To open other work, rename {names.join(" or ")} to knot-plan.txt and restart."
   }
 
   state
@@ -48,11 +49,11 @@ fn run_on_screen(edit state: App, folder: Path) -> ui.Ending {
 
 fn keep_unsaved_changes(state: App, folder: Path) {
   if not state.has_unsaved_changes() { return }
-  storage.rescue(folder, state.field()) catch e {
+  name = storage.rescue(folder, state.field()) catch e {
     return Log.line("knotwork: your unsaved changes couldn't be kept: {e}")
   }
 
-  Log.line("knotwork: your unsaved changes are in knot-unsaved.txt, in {folder.display()}")
+  Log.line("knotwork: your unsaved changes are in {name}, in {folder.display()}")
 }
 
 fn main() -> u8 {

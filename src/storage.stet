@@ -9,7 +9,8 @@ import ./weave { Weave }
 fn plan_file(folder: Path) -> Path { "{folder}/knot-plan.txt" }
 fn drawing_file(folder: Path) -> Path { "{folder}/knot-drawing.txt" }
 fn guide_file(folder: Path) -> Path { "{folder}/knot-guide.txt" }
-fn unsaved_file(folder: Path) -> Path { "{folder}/knot-unsaved.txt" }
+
+const unsaved_stem = "knot-unsaved"
 
 // Returns none if nothing has been saved there yet.
 pub fn load(folder: Path) -> Field? {
@@ -51,10 +52,24 @@ pub fn save(folder: Path, woven: Weave) {
   io.save(guide_file(folder), guide.write(woven))
 }
 
-// Keeps changes that the user had no chance to save, and leaves alone what they did save.
-pub fn rescue(folder: Path, unsaved: Field) {
+// Keeps changes that the user had no chance to save, and returns their file's name.
+pub fn rescue(folder: Path, unsaved: Field) -> Text {
   io.make_folders(folder)
-  io.save(unsaved_file(folder), plan.write(unsaved))
+  set_aside(folder, unsaved_stem, plan.write(unsaved))
 }
 
-pub fn has_rescued_plan(folder: Path) -> Bool { io.exists(unsaved_file(folder)) }
+// Writes a file under the first free name of STEM.txt, STEM-2.txt and so on, and returns that name.
+fn set_aside(folder: Path, stem: Str, contents: [u8]) -> Text {
+  var number = 0
+  loop {
+    number += 1
+    name = if number == 1 { "{stem}.txt" } else { "{stem}-{number}.txt" }
+    io.save_new("{folder}/{name}", contents) catch io.Error { reason: :exists, .. } { continue }
+    return name
+  }
+}
+
+pub fn names_set_aside(folder: Path) -> List<Text> {
+  names = io.list_names(folder) catch io.Error { reason: :missing, .. } { return [] }
+  names.filter(name => name.starts_with(unsaved_stem))
+}
