@@ -214,3 +214,10 @@ test "the status line says how Enter would join the loops, after any notice" {
   expect sitting.press("").contains("Saved")
   expect sitting.press("lh").contains("Enter joins two loops {means}.")
 }
+
+test "the reason for a failed save is shown, though the folder's name is long" {
+  var sitting = Sitting.new()
+  sitting.state.notice =
+    "Couldn't save: \"guest-cards-for-the-easter-retreat-2027/knot-guide.txt\": the disk is full"
+  expect sitting.press("").contains("full")
+}
