@@ -37,7 +37,7 @@ table Direction | arrow: Key | letter: Char | across: Int | downward: Int {
 pub fn show(edit state: App) {
   ui.styled_text(title(state), wraps: false)
   knot(edit state)
-  ui.label(" {status(state)}")
+  if state.notice.is_empty() { ui.label(" {status(state)}") } else { notice(state) }
   ui.label(
     " Arrows move  Tab hint  Enter join  p paint  x cut  s save  q quit  ? more",
     style: Style { dim: true },
@@ -137,8 +137,15 @@ fn knot(edit state: App) {
   })
 }
 
+// It takes as many rows as it needs.
+fn notice(state: App) {
+  ui.row(() => {
+    ui.label(" ")
+    ui.text(state.notice, width: :fill)
+  })
+}
+
 fn status(state: App) -> Text {
-  if not state.notice.is_empty() { return state.notice }
   if state.brush is some(brush) {
     return "You're {brush.name} each square that you move to. Esc stops."
   }

@@ -221,3 +221,12 @@ test "the reason for a failed save is shown, though the folder's name is long" {
     "Couldn't save: \"guest-cards-for-the-easter-retreat-2027/knot-guide.txt\": the disk is full"
   expect sitting.press("").contains("full")
 }
+
+test "a notice is shown whole on a narrow screen too, until the next key" {
+  var sitting = Sitting.new((each(30, 80), 24))
+  words = List.filled_by(40, number => "word{number}.")
+  sitting.state.notice = words.join(" ")
+  screen = sitting.press("")
+  expect words.all(word => screen.contains(word)) and screen.contains("Arrows move")
+  expect not sitting.press("m").contains("word")
+}
