@@ -4,6 +4,7 @@ import fcntl
 import os
 import pathlib
 import pty
+import select
 import signal
 import struct
 import termios
@@ -26,8 +27,17 @@ def read_to_end(terminal):
         pass  # This is how Linux reports that the terminal has closed.
 
 
+def press_ctrl_c(terminal):
+    try:
+        os.write(terminal, b"\x03")
+        if select.select([terminal], [], [], 0.0001)[0]:
+            os.read(terminal, 65536)
+    except OSError:
+        pass  # The program has just ended.
+
+
 signal.alarm(60)
-for way in ["ctrl-c", "sigterm", "closed"]:
+for way in ["ctrl-c", "ctrl-c-held", "sigterm", "closed"]:
     folder = pathlib.Path(way)
     folder.mkdir()
     (folder / "knot-plan.txt").write_text(SAVED)
@@ -43,6 +53,9 @@ for way in ["ctrl-c", "sigterm", "closed"]:
     if way == "ctrl-c":
         os.write(terminal, b"\x03")
         read_to_end(terminal)
+    elif way == "ctrl-c-held":
+        while os.waitid(os.P_PID, child, os.WEXITED | os.WNOHANG | os.WNOWAIT) is None:
+            press_ctrl_c(terminal)
     elif way == "sigterm":
         os.kill(child, signal.SIGTERM)
         read_to_end(terminal)
