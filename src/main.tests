@@ -133,6 +133,24 @@ test "every kind of change outlives Ctrl-C, even in a dialog" {
   expect io.read_text("knot/knot-plan.txt") == figure_of_eight
 }
 
+// Once the terminal is put back, nothing keeps Ctrl-C or a signal from killing the program.
+fn is_shielded_or_rescued() -> Bool {
+  not Terminal.has_set_mode or Terminal.mode is not :normal or Fs.files.has("knot/knot-unsaved.txt")
+}
+
+test "however it's stopped, changes are on the disk before the terminal is put back" {
+  run_as_written()
+  write_plan(figure_of_eight)
+  match each("Ctrl-C", "the input ends", "a signal") {
+    "Ctrl-C" => Stdin.after(2s, "\x03")
+    "the input ends" => Stdin.stays_open = false
+    else => Signals.after(2s, each(unix.SignalKind.term, :int, :hup, :quit))
+  }
+
+  _ = always(is_shielded_or_rescued, () => run_with(" "))
+  expect io.read_text("knot/knot-unsaved.txt") == two_rings
+}
+
 test "Esc goes back from the question, and a new design is rescued too" {
   run_as_written()
   expect run_with("\rq\x1b\r\r\x03") == 130
