@@ -36,10 +36,14 @@ fn open(folder: Path) -> App {
 fn run_on_screen(edit state: App, folder: Path) -> ui.Ending {
   options = ui.Options { uses_mouse: false, uses_alt: false }
   (ending, received) = terminal.full_screen(time_to_stop, screen => with ScreenIo = screen.io() {
-    ui.run(edit state, options, (edit draft, edit provider) => with ui.View = edit provider {
+    end = ui.run(edit state, options, (edit draft, edit provider) => with ui.View = edit provider {
       view.show(edit draft)
       saving.handle_keys(edit draft, folder)
     })
+
+    // This can't wait until the terminal is put back, when a second Ctrl-C would kill the program.
+    if end is :interrupted { as_cleanup(() => keep_unsaved_changes(state, folder)) }
+    end
   })
 
   // If a signal stopped the program, it exits by that signal once main has returned.
@@ -61,11 +65,8 @@ fn main() -> u8 {
   folder: Path = if options.folder is some(named) { named.path() } else { "knot" }
   var state = open(folder) catch e { return io.report(1, "knotwork: can't open the plan: {e}") }
   ending = run_on_screen(edit state, folder) catch e {
-    keep_unsaved_changes(state, folder)
     return io.report(1, "knotwork: can't use the terminal: {e}")
   }
 
-  if ending is :quit { return 0 }
-  keep_unsaved_changes(state, folder)
-  130  // as a shell reports Ctrl-C
+  if ending is :quit { 0 } else { 130 }  // as a shell reports Ctrl-C
 }
