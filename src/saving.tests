@@ -1,5 +1,8 @@
 import io
 import system { FakeDisk }
+import tasks
+import ./guide
+import ./picture
 import ./plan
 
 with Fs, Disk, FileInfo, FileControl = FakeDisk.new()
@@ -17,4 +20,58 @@ test "a save from a forgotten window doesn't destroy what another has saved" {
   expect io.read_text("card/knot-plan.txt") == plan_of(forgotten)
   expect io.read_text("card/knot-replaced.txt") == plan_of(busy)
   expect forgotten.notice.contains("knot-replaced.txt")
+}
+
+fn has_file_with(text: Str) -> Bool {
+  io.list_names("card").any(name => io.read_text("card/{name}") == text)
+}
+
+type Window = Int where 0 <= it <= 2
+type Deed = paint | undo | restart
+
+// Each deed is followed by a save.
+test "each sitting's last save is kept, whatever the others do" (deeds: List<(Window, Deed)>) {
+  io.make_folders("card")
+  io.save("card/knot-plan.txt", "Knotwork plan\n#\n")
+  var sittings = List.filled_by(3, _ => new_sitting())
+
+  // A sitting may save over the plan that it last opened or saved, and over no other.
+  var seen = sittings.map(state => plan_of(state)), owed = Set<Text>()
+  for (window, deed) in deeds {
+    edit state = sittings[window]
+    match deed {
+      :paint => {
+        state.move(2 * window, 2)
+        state.act()
+      }
+      :undo => state.undo()
+      :restart => {
+        state = new_sitting()
+        seen[window] = plan_of(state)
+      }
+    }
+
+    expect save(edit state, "card")
+    _ = owed.swap_remove(seen[window])
+    seen[window] = plan_of(state)
+    owed.add(seen[window])
+    expect owed.all(text => has_file_with(text))
+  }
+}
+
+test "sittings that save at once leave one knot's three files" {
+  var sittings = List.filled_by(3, _ => new_sitting())
+  for index, edit state in sittings {
+    for _ in 0..=2 * index { state.join() }
+  }
+
+  outcomes = simulate(only: [], () => tasks.map(sittings, sitting => {
+    var state = copy sitting
+    save(edit state, "card")
+  }))
+
+  expect outcomes.all(is_saved => is_saved)
+  opened = new_sitting()
+  expect io.read_text("card/knot-drawing.txt") == picture.drawing(opened.field())
+  expect io.read_text("card/knot-guide.txt") == guide.write(opened.design.woven)
 }
