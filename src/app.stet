@@ -20,8 +20,8 @@ pub type App {
   // A message that stays until the next key.
   pub notice: Text = "",
   pub is_confirming_quit: Bool = false,
-  // What would open the next time, or none if a failed save has left that in doubt.
-  saved: Frozen<Field>?,
+  // What was last opened or saved, or none if a failed save has left the plan in doubt.
+  pub readonly saved: Frozen<Field>?,
   past: List<Frozen<Field>> = [],
   undone: List<Frozen<Field>> = [],
 }

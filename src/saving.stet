@@ -35,13 +35,13 @@ fn quit_dialog(edit state: App, folder: Path) {
 // Returns whether it worked, and tells the user too.
 fn save(edit state: App, folder: Path) -> Bool {
   claim if result {
-    any storage.save(_, saved) returned _ { identical(saved, state.design.woven) }
+    any storage.save(_, saved, _) returned _ { identical(saved, state.design.woven) }
   }
 
   // Changes never count as saved after a save that failed.
   claim if not result and (old state).has_unsaved_changes() { state.has_unsaved_changes() }
 
-  storage.save(folder, state.design.woven) catch e {
+  kept = storage.save(folder, state.design.woven, state.saved?.value) catch e {
     state.mark_save_failed()
     state.notice = "Couldn't save: {e}"
     return false
@@ -49,5 +49,9 @@ fn save(edit state: App, folder: Path) -> Bool {
 
   state.mark_saved()
   state.notice = "Saved the drawing, the inking guide and the plan in {folder.display()}"
+  if kept is some(name) {
+    state.notice.add("\nThe plan that was there is now in {name}.")
+  }
+
   true
 }

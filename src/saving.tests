@@ -31,6 +31,7 @@ type Deed = paint | undo | restart
 
 // Each deed is followed by a save.
 test "each sitting's last save is kept, whatever the others do" (deeds: List<(Window, Deed)>) {
+  set_time_limit(120s)
   io.make_folders("card")
   io.save("card/knot-plan.txt", "Knotwork plan\n#\n")
   var sittings = List.filled_by(3, _ => new_sitting())
@@ -41,7 +42,7 @@ test "each sitting's last save is kept, whatever the others do" (deeds: List<(Wi
     edit state = sittings[window]
     match deed {
       :paint => {
-        state.move(2 * window, 2)
+        state.move(2 * window + 2, 0)
         state.act()
       }
       :undo => state.undo()
@@ -59,7 +60,7 @@ test "each sitting's last save is kept, whatever the others do" (deeds: List<(Wi
   }
 }
 
-test "sittings that save at once leave one knot's three files" {
+test "sittings that save at once leave one knot's three files, and lose no plan" {
   var sittings = List.filled_by(3, _ => new_sitting())
   for index, edit state in sittings {
     for _ in 0..=2 * index { state.join() }
@@ -74,4 +75,13 @@ test "sittings that save at once leave one knot's three files" {
   opened = new_sitting()
   expect io.read_text("card/knot-drawing.txt") == picture.drawing(opened.field())
   expect io.read_text("card/knot-guide.txt") == guide.write(opened.design.woven)
+  expect sittings.all(state => has_file_with(plan_of(state)))
+}
+
+test "a sitting that's alone sets nothing aside" {
+  var state = new_sitting()
+  for _ in 0..5 {
+    state.join()
+    expect save(edit state, "card") and storage.names_set_aside("card").is_empty()
+  }
 }

@@ -11,6 +11,10 @@ fn drawing_file(folder: Path) -> Path { "{folder}/knot-drawing.txt" }
 fn guide_file(folder: Path) -> Path { "{folder}/knot-guide.txt" }
 
 const unsaved_stem = "knot-unsaved"
+const replaced_stem = "knot-replaced"
+
+// How long a save waits for another sitting's to finish.
+const time_to_wait = 10s
 
 // Returns none if nothing has been saved there yet.
 pub fn load(folder: Path) -> Field? {
@@ -19,8 +23,9 @@ pub fn load(folder: Path) -> Field? {
   plan.parse(text)
 }
 
-// The plan goes first, since the other two can be made again from it.
-pub fn save(folder: Path, woven: Weave) {
+// `known` is the knot that this sitting last opened or saved. Any other that's there now is someone
+// else's work, so its plan is set aside first, and this returns the name of that file.
+pub fn save(folder: Path, woven: Weave, known: Field?) -> Text? {
   // A save that succeeds has written all three files for this knot, to outlast a power cut.
   claim if succeeds {
     any io.save(path, text, durable) returned _ {
@@ -41,15 +46,31 @@ pub fn save(folder: Path, woven: Weave) {
   }
 
   // It replaces no other file.
-  claim never uses files except [io.make_folders, io.save]
+  claim never uses files except [files.read, io.make_folders, io.lock, io.save_new, io.save]
   claim before io.save(path, _, _) {
     path == plan_file(folder) or path == drawing_file(folder) or path == guide_file(folder)
   }
 
   io.make_folders(folder)
+  _lock = io.lock("{folder}/", time_to_wait)
+  kept: Text? = if has_other_plan(folder, woven.field, known) {
+    set_aside(folder, replaced_stem, io.read(plan_file(folder)))
+  } else {
+    none
+  }
+
+  // The plan goes first, since the other two can be made again from it.
   io.save(plan_file(folder), plan.write(woven.field))
   io.save(drawing_file(folder), picture.drawing(woven.field))
   io.save(guide_file(folder), guide.write(woven))
+  kept
+}
+
+// A plan that can't be opened counts too, since it may have just one mistake.
+fn has_other_plan(folder: Path, current: Field, known: Field?) -> Bool {
+  loaded = load(folder) catch _ { return true }
+  found = plan.write(loaded else return false)
+  found != plan.write(current) and found != known.map(field => plan.write(field))
 }
 
 // Keeps changes that the user had no chance to save, and returns their file's name.
@@ -71,5 +92,5 @@ fn set_aside(folder: Path, stem: Str, contents: [u8]) -> Text {
 
 pub fn names_set_aside(folder: Path) -> List<Text> {
   names = io.list_names(folder) catch io.Error { reason: :missing, .. } { return [] }
-  names.filter(name => name.starts_with(unsaved_stem))
+  names.filter(name => name.starts_with(unsaved_stem) or name.starts_with(replaced_stem))
 }

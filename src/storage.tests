@@ -6,9 +6,9 @@ with Fs, Disk, FileInfo, FileControl = FakeDisk.new()
 
 test "whatever fails in a save, the old design or the new one opens" {
   (earlier, later) = (Field.border(2, 2, 1), Field.border(3, 3, 1))
-  save("card", Weave.of(earlier))
+  _ = save("card", Weave.of(earlier), none)
   simulate(() => sim.with_crashes(() => {
-    save("card", Weave.of(later)) catch _ {}
+    _ = save("card", Weave.of(later), earlier) catch _ { none }
   }))
 
   Disk.restart(Sim.below(9))
@@ -32,9 +32,9 @@ fn names_saved_for(field: Field) -> List<Text> {
 
 test "a save that succeeds has replaced all three files, and one that fails tears none" {
   (earlier, later) = (Field.border(2, 2, 1), Field.border(3, 3, 1))
-  save("card", Weave.of(earlier))
+  _ = save("card", Weave.of(earlier), none)
   has_succeeded = simulate(() => sim.with_crashes(() => {
-    save("card", Weave.of(later)) catch _ { return false }
+    _ = save("card", Weave.of(later), earlier) catch _ { return false }
     true
   }))
 
@@ -47,7 +47,7 @@ test "a save that succeeds has replaced all three files, and one that fails tear
 
 test "a save fails if any one file can't be written" {
   io.make_folders("card/knot-{each("plan", "drawing", "guide")}.txt")
-  expect save("card", Weave.of(Field.border(2, 2, 1))) fails io.Error { .. }
+  expect save("card", Weave.of(Field.border(2, 2, 1)), none) fails io.Error { .. }
 }
 
 test "a plan that can't be read isn't taken for a missing one" {
@@ -58,6 +58,40 @@ test "a plan that can't be read isn't taken for a missing one" {
 
 test "two sittings that save at once tear no file" {
   fields = [Field.border(2, 2, 1), Field.border(3, 3, 1)]
-  _ = simulate(only: [], () => tasks.map(fields, field => save("card", Weave.of(field))))
+  _ = simulate(only: [], () => tasks.map(fields, field => save("card", Weave.of(field), none)))
   expect fields.sum(field => names_saved_for(field).size) == 3
+}
+
+test "whatever fails in a save, another sitting's plan is still there" {
+  (theirs, mine) = (Field.border(2, 2, 1), Field.border(3, 3, 1))
+  _ = save("card", Weave.of(theirs), none)
+  simulate(() => sim.with_crashes(() => {
+    _ = save("card", Weave.of(mine), Field.new()) catch _ { none }
+  }))
+
+  Disk.restart(Sim.below(9))
+  expect load("card") == theirs or io.read_text("card/knot-replaced.txt") == plan.write(theirs)
+}
+
+test "a plan that was damaged during the sitting is set aside as it is" {
+  field = Field.border(2, 2, 1)
+  damaged: List<u8> = each(copy "Knotwork plan\n#?#\n".bytes, [0xff])
+  Fs.write_file("card/knot-plan.txt", damaged)
+  expect save("card", Weave.of(field), field) == "knot-replaced.txt"
+  expect io.read("card/knot-replaced.txt") == damaged
+  expect names_set_aside("card") == ["knot-replaced.txt"]
+}
+
+test "nothing is set aside for the plan that was opened or is being saved, however it's spaced" {
+  Fs.write_file("card/knot-plan.txt", "Knotwork plan\r\n. # #  \r\n\r\n")
+  (pair, other) = (Field.border(2, 1, 1), Field.border(3, 3, 1))
+  (current, known) = each((other, pair), (pair, other))
+  expect save("card", Weave.of(current), known) is none and names_set_aside("card").is_empty()
+}
+
+test "a save gives up if another never finishes, and changes nothing" {
+  io.make_folders("card")
+  _lock = io.lock("card/")
+  expect save("card", Weave.of(Field.new()), none) fails io.Error { reason: :busy, .. }
+  expect io.list_names("card").is_empty()
 }
