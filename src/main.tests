@@ -169,6 +169,16 @@ test "a second interruption leaves the first one's work alone" {
   expect open("knot").notice.contains("knot-unsaved-2.txt")
 }
 
+test "once a rescue is renamed into place, it says that the guide is for another knot" {
+  run_as_written()
+  write_plan(figure_of_eight)
+  expect run_with("s \x03") == 130
+  io.rename("knot/knot-unsaved.txt", "knot/knot-plan.txt")
+  expect io.read_text("knot/knot-guide.txt").contains("1 loop,")
+  expect open("knot").notice.contains("s saves")
+  expect run_with("sq") == 0 and open("knot").notice == ""
+}
+
 test "nothing is rescued once it's saved" {
   run_as_written()
   expect run_with(" s\x03") == 130 and not io.exists("knot/knot-unsaved.txt")
