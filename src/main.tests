@@ -1,9 +1,13 @@
 // These tests run the real main on a fake terminal. Time is simulated, so waiting takes no time.
 import colors { ColorSupport }
+import sim
 import sockets { FakeSignals }
 import system { FakeDisk, FakeEnv, FakeLog, FakeStdin, FakeStdout }
 import unix { FakeTerminal }
+import ./guide
+import ./picture
 import ./plan
+import ./weave { Weave }
 
 with Env = FakeEnv.new(),
   Fs, Disk, FileInfo, FileControl = FakeDisk.new(),
@@ -178,6 +182,46 @@ test "once a rescue is renamed into place, it says that the guide is for another
   expect open("knot").notice.contains("s saves")
   expect run_with("sq") == 0 and open("knot").notice == ""
 }
+
+fn expect_warning_unless_files_agree() {
+  opened = open("knot")
+  drawing = Fs.files.get("knot/knot-drawing.txt")?.utf8()
+  inking = Fs.files.get("knot/knot-guide.txt")?.utf8()
+  do_agree =
+    drawing == picture.drawing(opened.field()) and inking == guide.write(opened.design.woven)
+  expect opened.notice.contains("s saves") == not do_agree
+}
+
+test "wherever a save is cut off, the next start warns unless the three files agree" {
+  earlier = plan.parse(figure_of_eight)
+  _ = storage.save("knot", Weave.of(earlier), none)
+  simulate(() => sim.with_crashes(() => {
+    _ = storage.save("knot", Weave.of(plan.parse(two_rings)), earlier) catch _ { none }
+  }))
+
+  Disk.restart(Sim.below(9))
+  expect_warning_unless_files_agree()
+}
+
+test "so it does if a file is changed or removed, and it still mentions a rescue" {
+  _ = storage.save("knot", Weave.of(plan.parse(figure_of_eight)), none)
+  _ = storage.rescue("knot", plan.parse(two_rings))
+  (name, contents) = each(
+    ("plan", some(two_rings)),
+    ("plan", some(figure_of_eight)),
+    ("drawing", some("")),
+    ("drawing", none),
+    ("guide", some("")),
+    ("guide", none),
+  )
+
+  file: Path = "knot/knot-{name}.txt"
+  if contents is some(text) { io.save(file, text) } else { io.remove(file) }
+  expect_warning_unless_files_agree()
+  expect open("knot").notice.contains("knot-unsaved.txt")
+}
+
+test "a new design starts with no warning" { expect open("knot").notice == "" }
 
 test "nothing is rescued once it's saved" {
   run_as_written()
