@@ -22,6 +22,6 @@
 - Each square that a brush changes is one step to undo.
 - Zoomed out, walls and hints aren't drawn, but every key still works.
 - `q` asks before it drops unsaved changes. After Ctrl-C, a signal or a closed terminal, they're written to knot-unsaved.txt, or if that's taken to knot-unsaved-2.txt, and so on. Each start mentions those files until they're renamed or removed.
-- A knot can be saved with any number of loops. The plan is written first and each file is replaced whole, so after a failed save the drawing or the guide may be older than the plan. Once a save of changes has failed, the knot counts as unsaved until a save succeeds, even if they're undone.
+- A knot can be saved with any number of loops. The plan is written first and each file is replaced whole, so after a failed save the drawing or the guide may be older than the plan. Each start says so if either is missing or doesn't match the plan, whatever the cause. Once a save of changes has failed, the knot counts as unsaved until a save succeeds, even if they're undone.
 - Sittings that share a folder take turns to save, and wait up to 10 seconds. The last save opens next time. If it finds a plan that its sitting didn't last open or save, it first copies that to knot-replaced.txt, numbered and mentioned like a rescue. The next save after a failed one does that for any plan that differs.
 - A damaged plan is refused, with the place of the mistake and exit code 1, and is left as it is.

@@ -23,12 +23,19 @@ claim never uses files except [files.read, io.make_folders, io.save_new, storage
 const time_to_stop = 5s
 
 fn open(folder: Path) -> App {
-  var state = App.new(storage.load(folder) else app.first_field(), terminal.palette(:output))
-  names = storage.names_set_aside(folder)
-  if not names.is_empty() {
-    state.notice = "To open other work, rename {names.join(" or ")} to knot-plan.txt and restart."
+  loaded = storage.load(folder)
+  var state = App.new(loaded else app.first_field(), terminal.palette(:output))
+  var notices = List<Text>()
+  if loaded is not none and not storage.has_pages_for(folder, state.design.woven) {
+    notices.push("The saved drawing or guide doesn't match this knot. s saves them again.")
   }
 
+  names = storage.names_set_aside(folder)
+  if not names.is_empty() {
+    notices.push("To open other work, rename {names.join(" or ")} to knot-plan.txt and restart.")
+  }
+
+  state.notice = notices.join("\n")
   state
 }
 

@@ -73,6 +73,18 @@ fn has_other_plan(folder: Path, current: Field, known: Field?) -> Bool {
   found != plan.write(current) and found != known.map(field => plan.write(field))
 }
 
+// Whether the saved drawing and guide are those of this knot.
+pub fn has_pages_for(folder: Path, woven: Weave) -> Bool {
+  is_holding(drawing_file(folder), picture.drawing(woven.field))
+    and is_holding(guide_file(folder), guide.write(woven))
+}
+
+// A file that can't be read is no use for inking either.
+fn is_holding(file: Path, text: Str) -> Bool {
+  contents = io.read_text(file) catch _ { return false }
+  contents == text
+}
+
 // Keeps changes that the user had no chance to save, and returns their file's name.
 pub fn rescue(folder: Path, unsaved: Field) -> Text {
   io.make_folders(folder)
