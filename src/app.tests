@@ -1,3 +1,4 @@
+import tasks
 import ./joins { suggestions }
 import ./samples { Change, field_after }
 
@@ -129,4 +130,16 @@ test "away from a hint, a join only goes to the nearest one" {
 
 test "an empty plan opens with the cursor on a square to paint" {
   expect App.new(Field.new(), :no_color).action() == :paint
+}
+
+test "the history of a large panel doesn't hold the whole panel for every step" {
+  set_time_limit(120s)
+  is_restored = tasks.isolated(limits: tasks.Limits { memory: 4 << 20 }, () => {
+    var state = App.new(Field.border(30, 30, 15), :no_color)
+    for _ in 0..400 { state.act() }
+    for _ in 0..400 { state.undo() }
+    not state.has_unsaved_changes()
+  })
+
+  expect is_restored
 }
