@@ -143,3 +143,38 @@ test "the history of a large panel doesn't hold the whole panel for every step" 
 
   expect is_restored
 }
+
+type StepKind = square | brush | join
+
+fn App.take_step(edit self, kind: StepKind) {
+  match kind {
+    :square => {
+      @cursor = Point { x: 1, y: 1 }
+      @act()
+    }
+    :brush => {
+      @brush = :painting
+      @cursor = Point { x: @cursor.x | 1, y: -1 }
+      @move(1, 0)
+    }
+    :join => {
+      @visit_hint(0)
+      @join()
+      @act()
+      @act()
+    }
+  }
+}
+
+test "whatever the steps, their history stays small, whether they're done or undone" {
+  set_time_limit(120s)
+  kind = each(StepKind.all)
+  step_count = tasks.isolated(limits: tasks.Limits { memory: 4 << 20 }, () => {
+    var state = App.new(Field.border(30, 30, 15), :no_color)
+    while state.past.size < 300 { state.take_step(kind) }
+    while not state.past.is_empty() { state.undo() }
+    state.undone.size
+  })
+
+  expect step_count >= 300
+}
