@@ -1,7 +1,7 @@
 // The state of the editor, and what the user can do to it. It knows nothing of keys or files.
 import colors { ColorSupport }
 import ./design { Design }
-import ./field { Field, Wall, is_rewalled }
+import ./field { Field, Tile, Wall, is_rewalled }
 import ./flow { Flow }
 import ./grid { Point }
 import ./weave { Weave }
@@ -22,8 +22,9 @@ pub type App {
   pub is_confirming_quit: Bool = false,
   // What was last opened or saved, or none if a failed save has left the plan in doubt.
   pub readonly saved: Frozen<Field>?,
-  past: List<Frozen<Field>> = [],
-  undone: List<Frozen<Field>> = [],
+  // Each step changes only the cursor's square and the walls on its sides, so that's all it keeps.
+  past: List<Tile> = [],
+  undone: List<Tile> = [],
 }
 
 pub type Brush = painting | cutting
@@ -148,19 +149,28 @@ pub fn App.visit_hint(edit self, offset: Int) {
 
 pub fn App.undo(edit self) {
   earlier = @past.pop() else return
-  @undone.push(Frozen.of(@field()))
-  @display(@design.changed_to(Weave.of(earlier.value)))
+  later = @restore(earlier)
+  @undone.push(later)
 }
 
 pub fn App.redo(edit self) {
   later = @undone.pop() else return
-  @past.push(Frozen.of(@field()))
-  @display(@design.changed_to(Weave.of(later.value)))
+  earlier = @restore(later)
+  @past.push(earlier)
 }
 
-// Makes a change that can be undone.
+// Returns the tile that this one replaces.
+fn App.restore(edit self, tile: Tile) -> Tile {
+  var changed = copy @field()
+  replaced = changed.swap_tile(tile)
+  @display(@design.changed_to(Weave.of(changed)))
+  replaced
+}
+
+// Makes a change at the cursor that can be undone.
 fn App.commit(edit self, take changed: Design) {
-  @past.push(Frozen.of(@field()))
+  square = @cursor.square() else panic("nothing can change past the end of the sheet")
+  @past.push(@field().tile(square))
   @undone.clear()
   @display(changed)
 }

@@ -178,3 +178,23 @@ test "whatever the steps, their history stays small, whether they're done or und
 
   expect step_count >= 300
 }
+
+test "every join is undone and redone exactly" (changes: List<Change>) {
+  var state = App.new(field_after(changes), :no_color)
+  var fields: List<Field> = [state.field()]
+  while not state.design.hints.is_empty() {
+    state.visit_hint(-1)
+    state.join()
+    fields.push(state.field())
+  }
+
+  for field in reverse fields {
+    expect state.field() == field
+    state.undo()
+  }
+
+  for field in fields {
+    expect state.field() == field
+    state.redo()
+  }
+}

@@ -22,6 +22,12 @@ pub data Step { stitch: Stitch, is_sideways: Bool }
 
 pub fn Square.center(self) -> Point { Point { x: 2 * Int(@column) + 1, y: 2 * Int(@row) + 1 } }
 
+// The junctions in the middles of its sides.
+pub fn Square.sides(self) -> [Point; 4] {
+  center = @center()
+  [center.moved(-1, 0), center.moved(1, 0), center.moved(0, -1), center.moved(0, 1)]
+}
+
 pub fn Square.stitches(self) -> [Stitch; 4] {
   [
     Stitch { square: self, is_right: false, is_lower: false },
