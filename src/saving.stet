@@ -35,7 +35,9 @@ fn quit_dialog(edit state: App, folder: Path) {
 // Returns whether it worked, and tells the user too.
 fn save(edit state: App, folder: Path) -> Bool {
   claim if result {
-    any storage.save(_, saved, _) returned _ { identical(saved, state.design.woven) }
+    any storage.save(into, saved, _) returned _ {
+      into == folder and identical(saved, state.design.woven)
+    }
   }
 
   // Changes never count as saved after a save that failed.
