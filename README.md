@@ -37,6 +37,8 @@ Saving writes three files in the design's folder:
 - `knot-guide.txt` is the guide for inking. It has a lettered grid to pencil in, and each loop's route, as in `turn B1  over C2  under D3`.
 - `knot-plan.txt` has the squares and walls, and is opened the next time.
 
+Other plans may appear beside them: `knot-unsaved.txt` if the program is stopped with unsaved changes, and `knot-replaced.txt` if a save finds a plan that was saved from another window. Further ones are numbered. To open one, rename it to `knot-plan.txt`, which takes the place of the saved plan, and then start the program and save.
+
 ## What's proved
 
 For any painted area and any walls:
@@ -48,10 +50,11 @@ For any painted area and any walls:
 - Wherever one move would lower the count, there's a suggestion. When none is left, squares that share a side are all in one strand (src/proofs/hints.stet).
 - Painting adds just that square. Cutting removes just that square and the walls on its sides. Every wall stands between two painted squares (src/field.stet).
 
-Three more proofs cover part of a job:
+Four more proofs cover part of a job:
 
-- No two loops have the same ink, which is a color's number. While the terminal has colors enough for the loops, every ink is within its range (src/inks.stet and src/design.stet). That those inks look different is only tested, for all of them, with 16 colors, 256 and full color.
+- No two loops have the same ink, which is a color's number. While the terminal has colors enough for the loops, every ink is within its range (src/inks.stet and src/design.stet). That the terminal gets a different color for each ink is only tested, with 16 colors, 256 and full color. With many loops, some are too close to tell apart by eye.
 - A save that reports success has written all three files from the current knot, and one that fails leaves the changes unsaved (src/storage.stet and src/saving.stet). The files' names and what they say are only tested.
+- Only a save replaces a file, and only its own three, so a plan that's set aside is never overwritten (src/main.stet and src/storage.stet). Setting one aside when it's needed is only tested.
 - `q` quits with unsaved changes only after a save that worked, or after `n` (src/saving.stet). Noticing that there are changes is only tested.
 
 ## What's only tested
@@ -61,9 +64,10 @@ The proofs don't cover how the weave is shown. These are tested, mostly on gener
 - The drawing has a gap just where a ribbon passes under, and no ink in a square that's cut out.
 - The guide's routes, its chart and the drawing agree with each other and with the walls at every junction, on cards up to 360 squares wide.
 - The screen shows each ribbon in its loop's color, near and far, and every wall and `<>` that's in view. From afar, a character that two loops share has the color of the one with more dots.
-- A saved plan opens with the same squares and walls. A crash, a failing disk or a second sitting leaves each file whole.
-- Painting, cutting, walls, undo, redo and what counts as unsaved agree with a plain model.
-- The keys, and that unsaved changes outlive Ctrl-C, a signal and a closed terminal.
+- A saved plan opens with the same squares and walls. A crash or a failing disk leaves each file whole, and the next start says if they don't match.
+- Sittings that share a folder lose none of each other's saves, and leave the three files of one knot.
+- Painting, cutting, walls, undo, redo and what counts as unsaved agree with a plain model. The history stays small on a large panel.
+- The keys, and that unsaved changes outlive Ctrl-C, even if it's held down, a signal and a closed terminal.
 - A panel of 10,000 squares in the built program.
 
 ## What's checked as it runs
