@@ -1,6 +1,5 @@
 // What the user designs, which is the painted squares and the walls, and where a ribbon goes next
 // among them.
-import arrays
 import ./grid { Point, Square, Step, Stitch }
 
 pub type Wall = upright | level
@@ -73,7 +72,8 @@ spec fn is_beside(a: Point, b: Point) -> Bool { (a.x - b.x).abs() + (a.y - b.y).
 pub type Tile { square: Square, is_painted: Bool, walls: [Wall?; 4] }
 
 pub fn Field.tile(self, square: Square) -> Tile {
-  walls = arrays.map(square.sides(), side => @walls.get(side))
+  var walls: [Wall?; 4] = [none; 4]
+  for index, side in square.sides() { walls[index] = @walls.get(side) }
   Tile { square, is_painted: @squares.has(square), walls }
 }
 
