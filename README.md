@@ -16,7 +16,7 @@ Place little walls in a field of woven ribbon and watch it reweave itself, aimin
     tmp/main           # keeps the design in ./knot
     tmp/main easter    # keeps it in ./easter
 
-A new design starts as a border of four loops, which fits a terminal of 80 by 24. Press Enter five times to see it become one strand, and `s` to save it.
+A new design starts as a border of four loops, which fits a terminal of 80 by 24. Press Enter five times to see it become one strand, and `s` to save it. Colors repeat once the terminal runs out of them: 16 colors serve 12 loops.
 
 | Key | What it does |
 |-|-|
@@ -33,7 +33,7 @@ A new design starts as a border of four loops, which fits a terminal of 80 by 24
 
 Saving writes three files in the design's folder:
 
-- `knot-drawing.txt` is the knot in block characters, as above.
+- `knot-drawing.txt` is the knot in block characters, as above. Saving replaces anything that you've typed into it.
 - `knot-guide.txt` is the guide for inking. It has a lettered grid to pencil in, and each loop's route, as in `turn B1  over C2  under D3`.
 - `knot-plan.txt` has the squares and walls, and is opened the next time.
 
