@@ -1,9 +1,10 @@
 // The state of the editor, and what the user can do to it. It knows nothing of keys or files.
 import colors { ColorSupport }
 import ./design { Design }
-import ./field { Field, Tile, Wall, is_rewalled }
+import ./field { Field, Wall, is_rewalled }
 import ./flow { Flow }
 import ./grid { Point }
+import ./patch { Patch }
 import ./weave { Weave }
 
 pub type App {
@@ -22,9 +23,9 @@ pub type App {
   pub is_confirming_quit: Bool = false,
   // What was last opened or saved, or none if a failed save has left the plan in doubt.
   pub readonly saved: Frozen<Field>?,
-  // Each step changes only the cursor's square and the walls on its sides, so that's all it keeps.
-  past: List<Tile> = [],
-  undone: List<Tile> = [],
+  // The last of these undoes the latest step, and the last of `undone` redoes the latest undo.
+  past: List<Patch> = [],
+  undone: List<Patch> = [],
 }
 
 pub type Brush = painting | cutting
@@ -159,18 +160,17 @@ pub fn App.redo(edit self) {
   @past.push(earlier)
 }
 
-// Returns the tile that this one replaces.
-fn App.restore(edit self, tile: Tile) -> Tile {
-  var changed = copy @field()
-  replaced = changed.swap_tile(tile)
+// Returns the patch that leads back again.
+fn App.restore(edit self, patch: Patch) -> Patch {
+  changed = patch.applied_to(@field())
+  back = Patch.between(changed, @field())
   @display(@design.changed_to(Weave.of(changed)))
-  replaced
+  back
 }
 
-// Makes a change at the cursor that can be undone.
+// Makes a change that can be undone as one step.
 fn App.commit(edit self, take changed: Design) {
-  square = @cursor.square() else panic("nothing can change past the end of the sheet")
-  @past.push(@field().tile(square))
+  @past.push(Patch.between(changed.woven.field, @field()))
   @undone.clear()
   @display(changed)
 }

@@ -68,27 +68,6 @@ pub fn Field.cut(edit self, square: Square) {
 
 spec fn is_beside(a: Point, b: Point) -> Bool { (a.x - b.x).abs() + (a.y - b.y).abs() == 1 }
 
-// One square as it stands, with the walls on its sides.
-pub type Tile { square: Square, is_painted: Bool, walls: [Wall?; 4] }
-
-pub fn Field.tile(self, square: Square) -> Tile {
-  var walls: [Wall?; 4] = [none; 4]
-  for index, side in square.sides() { walls[index] = @walls.get(side) }
-  Tile { square, is_painted: @squares.has(square), walls }
-}
-
-// Puts a tile back among the squares that it was taken from, and returns the one that was there.
-pub fn Field.swap_tile(edit self, tile: Tile) -> Tile {
-  replaced = @tile(tile.square)
-  @cut(tile.square)
-  if tile.is_painted { @paint(tile.square) }
-  for index, side in tile.square.sides() {
-    if tile.walls[index] is some(wall) { @set_wall(side, wall) }
-  }
-
-  replaced
-}
-
 // The top left and bottom right corners of the painted area, or none if nothing is painted.
 pub fn Field.corners(self) -> (Point, Point)? {
   centers = @squares.map(square => square.center())

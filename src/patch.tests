@@ -1,0 +1,12 @@
+import ./plan
+import ./samples { Change, field_after }
+
+test "a patch turns any field into any other" (first: List<Change>, second: List<Change>) {
+  (from, to) = (field_after(first), field_after(second))
+  expect Patch.between(from, to).applied_to(from) == to
+}
+
+test "two squares come back together with the wall between them" {
+  pair = plan.parse("Knotwork plan\n#|#\n")
+  expect Patch.between(Field.new(), pair).applied_to(Field.new()) == pair
+}
