@@ -1,11 +1,10 @@
 import tasks
 import ./joins { suggestions }
 import ./samples { Change, field_after }
+import ./twins { Sheet, sheet_of }
 
-// The editor as README.md describes it. A sheet has # at the center of each painted square, and
-// | or - for each wall. `sheets` is the whole history, in which undo and redo move `current`.
-type Sheet = Map<Point, Char>
-
+// The editor as README.md describes it. `sheets` is the whole history, in which undo and redo move
+// `current`.
 type Model {
   sheets: List<Sheet>,
   current: Int = 0,
@@ -30,16 +29,6 @@ type Command =
   | redo
   | save
   | fail_to_save
-
-fn sheet_of(field: Field) -> Sheet {
-  var sheet = Map<Point, Char>()
-  for square in field.squares { sheet[square.center()] = '#' }
-  for at, wall in field.walls {
-    sheet[at] = if wall is :upright { '|' } else { '-' }
-  }
-
-  sheet
-}
 
 fn Model.sheet(self) -> Sheet { @sheets[@current] }
 

@@ -81,6 +81,11 @@ pub fn Field.is_painted(self, at: Point) -> Bool {
   at.square() is some(square) and @squares.has(square)
 }
 
+// Whether two centers have the same paint, or two junctions the same wall.
+pub fn Field.are_alike(self, a: Point, b: Point) -> Bool {
+  if a.is_center() { @is_painted(a) == @is_painted(b) } else { @walls.get(a) == @walls.get(b) }
+}
+
 // A wall can stand wherever two painted squares meet.
 pub fn Field.can_hold_wall(self, at: Point) -> Bool {
   claim result == is_between(@squares, at)

@@ -44,6 +44,11 @@ pub fn Square.at(column: Int, row: Int) -> Square? {
 
 pub fn Point.moved(self, right: Int, down: Int) -> Point { Point { x: @x + right, y: @y + down } }
 
+// Its reflections in the upright line through `middle`, in the level one, and in both.
+pub fn Point.flipped_across(self, middle: Point) -> Point { Point { x: 2 * middle.x - @x, y: @y } }
+pub fn Point.flipped_down(self, middle: Point) -> Point { Point { x: @x, y: 2 * middle.y - @y } }
+pub fn Point.turned(self, middle: Point) -> Point { @flipped_across(middle).flipped_down(middle) }
+
 pub fn Point.distance_to(self, other: Point) -> Int { (@x - other.x).abs() + (@y - other.y).abs() }
 
 pub fn Point.is_center(self) -> Bool { @x.floor_mod(2) == 1 and @y.floor_mod(2) == 1 }

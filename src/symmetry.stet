@@ -1,0 +1,47 @@
+// A symmetry carries each place to its twins, and together they are a set. A set is odd if its
+// places differ in paint or wall.
+import ./field { Field }
+import ./grid { Point }
+
+// Each Point is the middle. Any Point will do, since a reflection in it carries centers to centers
+// and junctions to junctions.
+pub type Symmetry = off | mirror(Point) | four_way(Point) | half_turn(Point)
+
+pub table Symmetry.title(self) -> Str {
+  :off          => "off"
+  :mirror(_)    => "mirror"
+  :four_way(_)  => "four-way"
+  :half_turn(_) => "half turn"
+}
+
+// The place and its twins, in reading order.
+pub fn Symmetry.set_of(self, at: Point) -> List<Point> {
+  var set: List<Point> = match self {
+    :off => [at]
+    :mirror(middle) => [at, at.flipped_across(middle)]
+    :four_way(middle) => [at, at.flipped_across(middle), at.flipped_down(middle), at.turned(middle)]
+    :half_turn(middle) => [at, at.turned(middle)]
+  }
+
+  set.sort_by(place => (place.y, place.x))
+  set.dedup()
+  set
+}
+
+pub fn Symmetry.twins_of(self, at: Point) -> List<Point> {
+  @set_of(at).filter(place => place != at)
+}
+
+// They come in reading order of their first places.
+pub fn Symmetry.odd_sets(self, field: Field) -> List<List<Point>> {
+  if self is :off { return [] }
+
+  // An odd set has paint or a wall at one of its places, at least.
+  var firsts = Set<Point>()
+  for at in field.squares.map(square => square.center()) + field.walls.keys() {
+    set = @set_of(at)
+    if not set.all(place => field.are_alike(at, place)) { firsts.add(set[0]) }
+  }
+
+  firsts.keys().sorted_by(first => (first.y, first.x)).map(first => @set_of(first))
+}
