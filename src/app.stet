@@ -5,6 +5,7 @@ import ./field { Field, Wall, is_rewalled }
 import ./flow { Flow }
 import ./grid { Point }
 import ./patch { Patch }
+import ./symmetry { Symmetry }
 import ./weave { Weave }
 
 pub type App {
@@ -43,15 +44,15 @@ pub table Action | description: Str {
 pub fn first_field() -> Field { Field.border(9, 5, 2) }
 
 pub fn App.new(take start: Field, palette: ColorSupport) -> App {
-  origin = Point { x: 1, y: 1 }
-  (first, last) = start.corners() else (origin, origin)
-  middle = Point { x: (first.x + last.x) / 2, y: (first.y + last.y) / 2 }
+  middle = start.middle() else Point { x: 1, y: 1 }
   opened = Design.new(start, palette)
   cursor = opened.hints.first()?.at() else middle
   App { saved: Frozen.of(start), design: Frozen.of(opened), cursor, middle }
 }
 
 pub fn App.field(self) -> read Field { @design.woven.field }
+
+pub fn App.symmetry(self) -> Symmetry { @design.symmetry }
 
 pub fn App.has_unsaved_changes(self) -> Bool {
   not (@saved is some(saved) and saved.value == @field())
@@ -121,6 +122,15 @@ pub fn App.act(edit self) {
   }
 
   @commit(@design.changed_to(Weave.of(changed)))
+}
+
+pub fn App.step_symmetry(edit self) {
+  next = @symmetry().next(@field()) else {
+    @notice = "Symmetry stays off, since nothing is painted to give it a middle."
+    return
+  }
+
+  @design.edit_value(design => design.set_symmetry(next))
 }
 
 // Takes the joining move under the cursor. If there's none, it only moves to the nearest, so that

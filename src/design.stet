@@ -1,9 +1,10 @@
-// A field with all that's worked out from it.
+// A field and its symmetry, with all that's worked out from them.
 import colors { ColorSupport }
 import ./field { Field, is_rewalled }
 import ./grid { Point, Stitch }
 import ./inks { Ink, are_distinct, carried_over }
 import ./joins { Join, is_complete, suggestions }
+import ./symmetry { Symmetry }
 import ./weave { Weave }
 
 pub type Design {
@@ -11,23 +12,39 @@ pub type Design {
   pub readonly palette: ColorSupport,
   pub readonly inks: List<Ink>,
   pub readonly hints: List<Join>,
+  pub readonly symmetry: Symmetry,
+  pub readonly odd_sets: List<List<Point>>,
 }
   claim @inks.size == @woven.loops.size and are_distinct(@inks, @palette)
   // No hint is ever left over from an earlier weave, and none is missing.
   claim every hint in @hints { hint.fits(@woven) }
   claim is_complete(@hints, @woven)
 
-pub fn Design.new(take start: Field, palette: ColorSupport) -> Design {
+pub fn Design.new(take start: Field, palette: ColorSupport, symmetry: Symmetry = :off) -> Design {
   woven = Weave.of(start)
   inks: List<Ink> = List.filled_by(woven.loops.size, ink => ink)
-  Design { inks, hints: suggestions(woven), woven, palette }
+  odd_sets = symmetry.odd_sets(woven.field)
+  Design { inks, hints: suggestions(woven), woven, palette, symmetry, odd_sets }
 }
 
 pub fn Design.loop_count(self) -> Size { @woven.loops.size }
 
 pub fn Design.changed_to(self, take woven: Weave) -> Design {
   inks = carried_over(@woven, @inks, woven, @palette)
-  Design { inks, hints: suggestions(woven), woven, palette: @palette }
+  odd_sets = @symmetry.odd_sets(woven.field)
+  Design {
+    inks,
+    hints: suggestions(woven),
+    woven,
+    palette: @palette,
+    symmetry: @symmetry,
+    odd_sets,
+  }
+}
+
+pub fn Design.set_symmetry(edit self, symmetry: Symmetry) {
+  @symmetry = symmetry
+  @odd_sets = symmetry.odd_sets(@woven.field)
 }
 
 pub fn Design.hint_at(self, at: Point) -> Join? { @hints.first_where(hint => hint.at() == at) }

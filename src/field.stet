@@ -77,6 +77,12 @@ pub fn Field.corners(self) -> (Point, Point)? {
   (first.moved(-1, -1), last.moved(1, 1))
 }
 
+// The middle of the smallest rectangle around the paint.
+pub fn Field.middle(self) -> Point? {
+  (first, last) = try @corners()
+  Point { x: (first.x + last.x) / 2, y: (first.y + last.y) / 2 }
+}
+
 pub fn Field.is_painted(self, at: Point) -> Bool {
   at.square() is some(square) and @squares.has(square)
 }

@@ -14,6 +14,16 @@ pub table Symmetry.title(self) -> Str {
   :half_turn(_) => "half turn"
 }
 
+// The middle is chosen on leaving off, so this returns none then if nothing is painted.
+pub fn Symmetry.next(self, field: Field) -> Symmetry? {
+  match self {
+    :off => :mirror(try field.middle())
+    :mirror(middle) => :four_way(middle)
+    :four_way(middle) => :half_turn(middle)
+    :half_turn(_) => :off
+  }
+}
+
 // The place and its twins, in reading order.
 pub fn Symmetry.set_of(self, at: Point) -> List<Point> {
   var set: List<Point> = match self {

@@ -18,6 +18,7 @@ const help = """
   p, x          start or stop painting, or cutting, as you move
   Tab           go to the next <>, where two loops can be joined
   Enter         join them
+  t             symmetry: off, mirror, four-way or half turn
   u, r          undo, redo
   z             zoom out or in
   m             hide or show the walls and hints
@@ -67,6 +68,7 @@ fn handle_keys(edit state: App) {
   if ui.is_pressed(:char('p')) { state.toggle_brush(:painting) }
   if ui.is_pressed(:char('x')) { state.toggle_brush(:cutting) }
   if ui.is_pressed(:escape) { state.lift_brush() }
+  if ui.is_pressed(:char('t')) { state.step_symmetry() }
   if ui.is_pressed(:char('u')) { state.undo() }
   if ui.is_pressed(:char('r')) { state.redo() }
   if ui.is_pressed(:char('z')) { state.is_zoomed_out = not state.is_zoomed_out }
@@ -91,10 +93,7 @@ fn title(state: App) -> List<Run> {
     else => "{count} loops"
   }
 
-  var runs: List<Run> = [
-    Run { text: " Knotwork   ", style: Style { dim: true } },
-    Run { text: summary, style: Style { bold: true } },
-  ]
+  var runs: List<Run> = [symmetry_label(state), Run { text: summary, style: Style { bold: true } }]
 
   for ink in state.design.inks.sorted().first_items(max_swatches) {
     runs.push(Run { text: " ██", style: Style { color: inks.color(ink, state.design.palette) } })
@@ -114,6 +113,15 @@ fn title(state: App) -> List<Run> {
   }
 
   runs
+}
+
+fn symmetry_label(state: App) -> Run {
+  title = state.symmetry().title()
+  if state.symmetry() is :off {
+    return Run { text: " symmetry {title}  ", style: Style { dim: true } }
+  }
+
+  Run { text: " {title}, {state.design.odd_sets.size.with_noun("odd set")}  " }
 }
 
 // From afar there's no room for marks between the ribbons.

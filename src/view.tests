@@ -1,6 +1,7 @@
 // A Session runs the view with no terminal.
 import colors { ColorSupport }
 import ./design { Design }
+import ./grid { Point }
 import ./plan
 import ./reading { cells_of }
 
@@ -229,4 +230,44 @@ test "a notice is shown whole on a narrow screen too, until the next key" {
   screen = sitting.press("")
   expect words.all(word => screen.contains(word)) and screen.contains("Arrows move")
   expect not sitting.press("m").contains("word")
+}
+
+// Moves to a place by the name that the guide gives it on the first border, and presses these keys.
+fn Sitting.press_at(edit self, name: Str, keys: Str) -> Text {
+  row = name[1..].to_int() else panic("that isn't a place")
+  (right, down) = (Int(name[0] - 'A') - @state.cursor.x, row - 1 - @state.cursor.y)
+  across = (if right < 0 { "h" } else { "l" }).repeat(right.abs())
+  @press(across + (if down < 0 { "k" } else { "j" }).repeat(down.abs()) + keys)
+}
+
+test "t steps through the symmetries, which the title names near and far" {
+  var sitting = Sitting.new()
+  _ = sitting.press(each("", "z", "m"))
+  for name in ["mirror, 0 odd sets", "four-way, 0 odd sets", "half turn, 0 odd sets", "off"] {
+    heading = copy sitting.press("t").lines()[0]
+    expect heading.contains(name) and heading.contains("4 loops") and heading.ends_with("two.")
+    expect sitting.state.field() == app.first_field()
+  }
+}
+
+test "the symmetry and both counts fit the title, however many loops there are" {
+  var sitting = Sitting.of("#{"|#".repeat(1199)}\n\n. . #")
+  heading = copy sitting.press("ttt{each("", "z")}").lines()[0]
+  expect heading.contains("half turn, 2,398 odd sets") and heading.contains(" 1200 loops")
+}
+
+test "with nothing painted, symmetry stays off and says why" {
+  var sitting = Sitting.of("")
+  expect sitting.press("t").contains("nothing is painted") and sitting.state.symmetry() is :off
+}
+
+test "the middle stays until symmetry is off again, and choosing one isn't a step" {
+  var sitting = Sitting.new()
+  expect sitting.press_at("T2", " tu").contains("mirror, 6 odd sets")
+  expect sitting.state.field() == app.first_field()
+  _ = sitting.press("tt")
+  expect sitting.state.symmetry() == :half_turn(Point { x: 10, y: 5 })
+  _ = sitting.press("ttr")
+  expect sitting.state.symmetry() == :mirror(Point { x: 9, y: 5 })
+  expect sitting.state.field().is_painted(sitting.state.cursor)
 }
