@@ -13,7 +13,7 @@ pub type App {
   pub readonly cursor: Point,
   // The Point that's in the middle of the screen.
   pub readonly middle: Point,
-  // A brush that's down acts on each square that the cursor comes to.
+  // A brush that's down acts on each square that the cursor comes to, and on its twins.
   pub readonly brush: Brush? = none,
   pub flow: Flow = Flow.still(),
   pub is_zoomed_out: Bool = false,
@@ -85,7 +85,15 @@ pub fn App.lift_brush(edit self) { @brush = none }
 
 fn App.apply_brush(edit self) {
   brush = @brush else return
-  if @field().is_painted(@cursor) == (brush is :cutting) { @act() }
+  square = @cursor.square() else return
+  is_painting = brush is :painting
+  if @symmetry().set_of(square.center()).all(at => @field().is_painted(at) == is_painting) {
+    return
+  }
+
+  var changed = copy @field()
+  @symmetry().set_paint(edit changed, square, is_painting)
+  @commit(@design.changed_to(Weave.of(changed)))
 }
 
 // Scrolls just enough to show the cursor, if the screen reaches this far from its middle.
@@ -112,13 +120,14 @@ pub fn App.action(self) -> Action? {
 pub fn App.act(edit self) {
   action = @action() else return
   square = @cursor.square() else return
+  symmetry = @symmetry()
   var changed = copy @field()
   match action {
-    :paint => changed.paint(square)
-    :cut => changed.cut(square)
-    :place_wall => changed.set_wall(@cursor, :upright)
-    :turn_wall => changed.set_wall(@cursor, :level)
-    :remove_wall => changed.set_wall(@cursor, none)
+    :paint => symmetry.set_paint(edit changed, square, true)
+    :cut => symmetry.set_paint(edit changed, square, false)
+    :place_wall => symmetry.set_wall(edit changed, @cursor, :upright)
+    :turn_wall => symmetry.set_wall(edit changed, @cursor, :level)
+    :remove_wall => symmetry.set_wall(edit changed, @cursor, none)
   }
 
   @commit(@design.changed_to(Weave.of(changed)))

@@ -1,7 +1,7 @@
 import tasks
 import ./joins { suggestions }
 import ./samples { Change, field_after }
-import ./twins { Sheet, sheet_of }
+import ./twins { Sheet, plain_odd_sets, plain_set, sheet_of }
 
 // The editor as README.md describes it. `sheets` is the whole history, in which undo and redo move
 // `current`.
@@ -11,6 +11,7 @@ type Model {
   saved: Sheet?,
   cursor: Point,
   brush: Brush? = none,
+  symmetry: Symmetry = :off,
 }
 
 table Side | across: Int | downward: Int {
@@ -25,6 +26,7 @@ type Command =
   | act
   | move_and_act(Side)
   | brush(Brush)
+  | step_symmetry
   | undo
   | redo
   | save
@@ -32,25 +34,63 @@ type Command =
 
 fn Model.sheet(self) -> Sheet { @sheets[@current] }
 
-fn Model.act(edit self) {
-  var sheet = @sheet()
-  neighbors = Side.all.map(side => @cursor.moved(side.across, side.downward))
-  match sheet.get(@cursor) else ' ' {
-    '#' => sheet.retain((at, _) => at != @cursor and not neighbors.has(at))
-    '|' => sheet[@cursor] = '-'
-    '-' => sheet.retain((at, _) => at != @cursor)
-    ' ' if @cursor.x % 2 != 0 and @cursor.y % 2 != 0 => sheet[@cursor] = '#'
-    ' ' if neighbors.count(at => sheet.get(at) == '#') == 2 => sheet[@cursor] = '|'
-    else => return
-  }
+fn neighbors(at: Point) -> List<Point> {
+  Side.all.map(side => at.moved(side.across, side.downward))
+}
 
+fn is_center(at: Point) -> Bool { at.x % 2 != 0 and at.y % 2 != 0 }
+
+fn can_hold(sheet: Sheet, at: Point) -> Bool {
+  is_center(at) or neighbors(at).count(other => sheet.get(other) == '#') == 2
+}
+
+// A space takes away what's there, with any walls that stood on it.
+fn put(edit sheet: Sheet, at: Point, mark: Char) {
+  if mark == ' ' {
+    sheet.retain((other, _) => other != at and not (is_center(at) and neighbors(at).has(other)))
+  } else if can_hold(sheet, at) {
+    sheet[at] = mark
+  }
+}
+
+fn Model.add_step(edit self, sheet: Sheet) {
+  if sheet == @sheet() { return }
   @current += 1
   @sheets.truncate(@current)
   @sheets.push(sheet)
 }
 
+fn Model.put_with_twins(edit self, mark: Char) {
+  var sheet = @sheet()
+  for at in plain_set(@symmetry, @cursor) { put(edit sheet, at, mark) }
+  @add_step(sheet)
+}
+
+fn Model.act(edit self) {
+  if not can_hold(@sheet(), @cursor) { return }
+  @put_with_twins(match @sheet().get(@cursor) else ' ' {
+    '#' | '-' => ' '
+    '|' => '-'
+    else => if is_center(@cursor) { '#' } else { '|' }
+  })
+}
+
 fn Model.apply_brush(edit self) {
-  if @brush == (if @sheet().has(@cursor) { Brush.cutting } else { :painting }) { @act() }
+  if @brush is some(brush) {
+    @put_with_twins(if brush is :painting { '#' } else { ' ' })
+  }
+}
+
+fn Model.step_symmetry(edit self) {
+  centers = @sheet().keys().filter(at => is_center(at))
+  (xs, ys) = (centers.map(at => at.x).sorted(), centers.map(at => at.y).sorted())
+  @symmetry = match @symmetry {
+    :off if centers.is_empty() => :off
+    :off => :mirror(Point { x: (xs[0] + xs[xs.size - 1]) / 2, y: (ys[0] + ys[ys.size - 1]) / 2 })
+    :mirror(middle) => :four_way(middle)
+    :four_way(middle) => :half_turn(middle)
+    :half_turn(_) => :off
+  }
 }
 
 fn Model.perform(edit self, command: Command) {
@@ -67,6 +107,7 @@ fn Model.perform(edit self, command: Command) {
       (@brush, @cursor) = (brush, Point { x: @cursor.x | 1, y: @cursor.y | 1 })
       @apply_brush()
     }
+    :step_symmetry => @step_symmetry()
     :undo => @current = max(@current - 1, 0)
     :redo => @current = min(@current + 1, @sheets.size - 1)
     :save => @saved = @sheet()
@@ -80,6 +121,7 @@ fn App.perform(edit self, command: Command) {
     :act => @act()
     :move_and_act(side) => for part in [Command.move(side), :act] { @perform(part) }
     :brush(brush) => @toggle_brush(brush)
+    :step_symmetry => @step_symmetry()
     :undo => @undo()
     :redo => @redo()
     :save => @mark_saved()
@@ -96,6 +138,8 @@ test "the editor agrees with a plain model" (changes: List<Change>, commands: Li
     model.perform(command)
     expect sheet_of(state.field()) == model.sheet()
     expect state.cursor == model.cursor and state.brush == model.brush
+    expect state.symmetry() == model.symmetry and state.past.size == model.current
+    expect state.design.odd_sets == plain_odd_sets(model.symmetry, model.sheet())
     expect state.has_unsaved_changes() == (model.saved != model.sheet())
   }
 }

@@ -1,7 +1,7 @@
 // A symmetry carries each place to its twins, and together they are a set. A set is odd if its
 // places differ in paint or wall.
-import ./field { Field }
-import ./grid { Point }
+import ./field { Field, Wall }
+import ./grid { Point, Square }
 
 // Each Point is the middle. Any Point will do, since a reflection in it carries centers to centers
 // and junctions to junctions.
@@ -54,4 +54,19 @@ pub fn Symmetry.odd_sets(self, field: Field) -> List<List<Point>> {
   }
 
   firsts.keys().sorted_by(first => (first.y, first.x)).map(first => @set_of(first))
+}
+
+// Paints a square and its twins, or cuts them out.
+pub fn Symmetry.set_paint(self, edit field: Field, square: Square, is_painted: Bool) {
+  for center in @set_of(square.center()) {
+    twin = center.square() else panic("nothing can change past the end of the sheet")
+    if is_painted { field.paint(twin) } else { field.cut(twin) }
+  }
+}
+
+// Gives a junction and its twins the same wall, or none, skipping any that can't hold one.
+pub fn Symmetry.set_wall(self, edit field: Field, at: Point, wall: Wall?) {
+  for place in @set_of(at) {
+    if field.can_hold_wall(place) { field.set_wall(place, wall) }
+  }
 }

@@ -271,3 +271,62 @@ test "the middle stays until symmetry is off again, and choosing one isn't a ste
   expect sitting.state.symmetry() == :mirror(Point { x: 9, y: 5 })
   expect sitting.state.field().is_painted(sitting.state.cursor)
 }
+
+// The walls in reading order, by their names on the first border, as in "C2| D3-".
+fn Sitting.walls(self) -> Text {
+  walls = @state.field().walls
+  names = walls.keys().sorted_by(at => (at.y, at.x)).map(at => {
+    "{Char(u8(at.x) + 'A')}{at.y + 1}{if walls[at] is :upright { "|" } else { "-" }}"
+  })
+
+  names.join(" ")
+}
+
+test "four-way, Space places four walls, turns them and takes them away" {
+  var sitting = Sitting.new()
+  expect sitting.press("tt ").contains("four-way, 0 odd sets  2 loops")
+  expect sitting.walls() == "C2| Q2| C10| Q10|"
+  expect sitting.press(" ").contains("2 loops") and sitting.walls() == "C2- Q2- C10- Q10-"
+  expect sitting.press(" ").contains("4 loops") and sitting.walls() == ""
+  expect sitting.press("u").contains("2 loops") and sitting.walls() == "C2- Q2- C10- Q10-"
+}
+
+test "on the mirror line, Space places fewer walls" {
+  (keys, walls, count) = each(("t ", "J3|", 3), ("tt ", "J3| J9|", 4))
+  var sitting = Sitting.new()
+  expect sitting.press_at("J3", keys).contains(" 0 odd sets  {count} loops")
+  expect sitting.walls() == walls
+}
+
+test "a step is undone whole, though symmetry is off by then" {
+  var sitting = Sitting.new()
+  _ = sitting.press("ttt ")
+  expect sitting.walls() == "C2| Q10|"
+  _ = sitting.press_at("B2", " ")
+  expect sitting.rows().starts_with(". #") and sitting.rows().ends_with("# .")
+  expect sitting.state.field().squares.size == 38 and sitting.walls() == ""
+  expect sitting.press("tu").contains("symmetry off")
+  expect sitting.state.field().squares.size == 40 and sitting.walls() == "C2| Q10|"
+}
+
+test "Space makes a twin the same, whatever it held" {
+  (before, after) = each(("# # #-#", "#|# #|#"), ("#-# #|#", "# # # #"), ("#|# #-#", "#-# #-#"))
+  var sitting = Sitting.of(before)
+  _ = sitting.press_at("C2", "t ")
+  expect sitting.rows() == after
+}
+
+test "where no wall can stand, Space leaves the twin's wall alone" {
+  var sitting = Sitting.of("# . # #|#")
+  _ = sitting.press_at("C2", "t ")
+  expect sitting.rows() == "# . # #|#"
+}
+
+test "a brush reaches the twin of a square that needed no change, as one step" {
+  (name, keys, after) = each(("H2", "tp", "# # # # #"), ("D2", "tx", "# . # . #"))
+  var sitting = Sitting.of("# . # # #")
+  _ = sitting.press_at(name, "{keys}\x1b")
+  expect sitting.rows() == after
+  _ = sitting.press("{keys[1..]}u")
+  expect sitting.rows() == "# . # # #"
+}
