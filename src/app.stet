@@ -142,6 +142,16 @@ pub fn App.step_symmetry(edit self) {
   @design.edit_value(design => design.set_symmetry(next))
 }
 
+pub fn App.make_symmetric(edit self) {
+  if @symmetry() is :off {
+    @notice = "There's nothing to copy while symmetry is off. t chooses one."
+    return
+  }
+
+  if @design.odd_sets.is_empty() { return }
+  @commit(@design.changed_to(Weave.of(@symmetry().copied(@field()))))
+}
+
 // Takes the joining move under the cursor. If there's none, it only moves to the nearest, so that
 // the user sees a move before it's made.
 pub fn App.join(edit self) {

@@ -1,7 +1,7 @@
 import tasks
 import ./joins { suggestions }
 import ./samples { Change, field_after }
-import ./twins { Sheet, plain_odd_sets, plain_set, sheet_of }
+import ./twins { Sheet, marked_sets, plain_odd_sets, plain_set, sheet_of }
 
 // The editor as README.md describes it. `sheets` is the whole history, in which undo and redo move
 // `current`.
@@ -27,6 +27,7 @@ type Command =
   | move_and_act(Side)
   | brush(Brush)
   | step_symmetry
+  | make_symmetric
   | undo
   | redo
   | save
@@ -93,6 +94,18 @@ fn Model.step_symmetry(edit self) {
   }
 }
 
+fn Model.make_symmetric(edit self) {
+  var sheet = @sheet()
+  for is_for_squares in [true, false] {
+    for set in marked_sets(@symmetry, sheet).filter(set => is_center(set[0]) == is_for_squares) {
+      mark = sheet.get(set[0]) else ' '
+      for at in set { put(edit sheet, at, mark) }
+    }
+  }
+
+  @add_step(sheet)
+}
+
 fn Model.perform(edit self, command: Command) {
   match command {
     :move(side) => {
@@ -108,6 +121,7 @@ fn Model.perform(edit self, command: Command) {
       @apply_brush()
     }
     :step_symmetry => @step_symmetry()
+    :make_symmetric => @make_symmetric()
     :undo => @current = max(@current - 1, 0)
     :redo => @current = min(@current + 1, @sheets.size - 1)
     :save => @saved = @sheet()
@@ -122,6 +136,7 @@ fn App.perform(edit self, command: Command) {
     :move_and_act(side) => for part in [Command.move(side), :act] { @perform(part) }
     :brush(brush) => @toggle_brush(brush)
     :step_symmetry => @step_symmetry()
+    :make_symmetric => @make_symmetric()
     :undo => @undo()
     :redo => @redo()
     :save => @mark_saved()

@@ -70,3 +70,19 @@ pub fn Symmetry.set_wall(self, edit field: Field, at: Point, wall: Wall?) {
     if field.can_hold_wall(place) { field.set_wall(place, wall) }
   }
 }
+
+// Each set takes after its first place: squares first, and then walls wherever they can stand.
+pub fn Symmetry.copied(self, field: Field) -> Field {
+  var whole = Field.new()
+  for square in field.squares {
+    if @is_first(square.center()) { @set_paint(edit whole, square, true) }
+  }
+
+  for at, wall in field.walls {
+    if @is_first(at) { @set_wall(edit whole, at, wall) }
+  }
+
+  whole
+}
+
+fn Symmetry.is_first(self, at: Point) -> Bool { @set_of(at)[0] == at }

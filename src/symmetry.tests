@@ -1,5 +1,5 @@
 import ./samples { Change, field_after }
-import ./twins { SampleSymmetry, plain_odd_sets, sheet_of }
+import ./twins { SampleSymmetry, plain_odd_sets, plain_set, sheet_of }
 
 // The middle of the first border, which its guide calls J6.
 const middle = Point { x: 9, y: 5 }
@@ -25,4 +25,16 @@ test "a place on a mirror line has fewer twins, or none" {
 test "the odd sets agree with a plain model" (changes: List<Change>, sample: SampleSymmetry) {
   (field, symmetry) = (field_after(changes), sample.symmetry())
   expect symmetry.odd_sets(field) == plain_odd_sets(symmetry, sheet_of(field))
+}
+
+test "a copy has no odd set, and keeps the first places' paint" (
+  changes: List<Change>,
+  sample: SampleSymmetry,
+) {
+  (field, symmetry) = (field_after(changes), sample.symmetry())
+  whole = symmetry.copied(field)
+  expect plain_odd_sets(symmetry, sheet_of(whole)).is_empty() and symmetry.copied(whole) == whole
+  for square in field.squares.union(whole.squares) {
+    expect whole.squares.has(square) == field.is_painted(plain_set(symmetry, square.center())[0])
+  }
 }

@@ -19,6 +19,7 @@ const help = """
   Tab           go to the next <>, where two loops can be joined
   Enter         join them
   t             symmetry: off, mirror, four-way or half turn
+  c             copy the first place of each set to its twins
   u, r          undo, redo
   z             zoom out or in
   m             hide or show the walls and hints
@@ -69,6 +70,7 @@ fn handle_keys(edit state: App) {
   if ui.is_pressed(:char('x')) { state.toggle_brush(:cutting) }
   if ui.is_pressed(:escape) { state.lift_brush() }
   if ui.is_pressed(:char('t')) { state.step_symmetry() }
+  if ui.is_pressed(:char('c')) { state.make_symmetric() }
   if ui.is_pressed(:char('u')) { state.undo() }
   if ui.is_pressed(:char('r')) { state.redo() }
   if ui.is_pressed(:char('z')) { state.is_zoomed_out = not state.is_zoomed_out }

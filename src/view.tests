@@ -102,7 +102,7 @@ test "a space is cut out for the words" {
 test "after any keys, hints join loops and everything can be undone" (choices: List<u8>) {
   set_time_limit(120s)
   var sitting = Sitting.new((40, 8))
-  keys = "hjkl   \t\t\r\rpxur".char_list()
+  keys = "hjkl   \t\t\r\rpxurttc".char_list()
   for choice in choices {
     key = keys[choice % keys.size]
     count = sitting.state.design.loop_count()
@@ -329,4 +329,31 @@ test "a brush reaches the twin of a square that needed no change, as one step" {
   expect sitting.rows() == after
   _ = sitting.press("{keys[1..]}u")
   expect sitting.rows() == "# . # # #"
+}
+
+test "c copies the first place of each set, as one step" {
+  var sitting = Sitting.new()
+  for (name, keys) in [("C2", " "), ("D3", "  "), ("O10", "  ")] {
+    _ = sitting.press_at(name, keys)
+  }
+
+  expect sitting.press("tt").contains("four-way, 3 odd sets")
+  expect sitting.press("c").contains("four-way, 0 odd sets  2 loops")
+  expect sitting.walls() == "C2| Q2| D3- P3- D9- P9- C10| Q10|"
+  expect sitting.press("cu").contains("3 odd sets") and sitting.walls() == "C2| D3- O10-"
+}
+
+test "a twin that can't hold a wall is skipped, until c paints its square" {
+  var sitting = Sitting.new()
+  _ = sitting.press_at("R2", " t")
+  expect sitting.press_at("C2", " ").contains("mirror, 2 odd sets") and sitting.walls() == "C2|"
+  expect sitting.press("c").contains("mirror, 0 odd sets  2 loops") and sitting.walls() == "C2| Q2|"
+  expect sitting.state.field().squares == app.first_field().squares
+}
+
+test "with symmetry off, c changes nothing and says why" {
+  var sitting = Sitting.new()
+  expect sitting.press(" c").contains("while symmetry is off") and sitting.walls() == "C2|"
+  _ = sitting.press("u")
+  expect sitting.walls() == ""
 }
