@@ -152,8 +152,8 @@ pub fn App.make_symmetric(edit self) {
   @commit(@design.changed_to(Weave.of(@symmetry().copied(@field()))))
 }
 
-// Takes the joining move under the cursor. If there's none, it only moves to the nearest, so that
-// the user sees a move before it's made.
+// Takes the joining move under the cursor, and leaves its twins as they are. If there's none, it
+// only moves to the nearest, so that the user sees a move before it's made.
 pub fn App.join(edit self) {
   claim if (old self).design.hints.any(hint => hint.at() == old @cursor) {
     @design.loop_count() == (old self).design.loop_count() - 1
@@ -164,6 +164,7 @@ pub fn App.join(edit self) {
 
   joined = @design.joined_at(@cursor) else return @visit_hint(0)
   @commit(joined)
+  if @design.twin_to_join(@cursor) is some(twin) { @cursor = twin }
 }
 
 // Moves this many hints on from the one under the cursor, or else to the nearest.

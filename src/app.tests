@@ -1,7 +1,7 @@
 import tasks
 import ./joins { suggestions }
 import ./samples { Change, field_after }
-import ./twins { Sheet, marked_sets, plain_odd_sets, plain_set, sheet_of }
+import ./twins { SampleSymmetry, Sheet, marked_sets, plain_odd_sets, plain_set, sheet_of }
 
 // The editor as README.md describes it. `sheets` is the whole history, in which undo and redo move
 // `current`.
@@ -245,4 +245,29 @@ test "every join is undone and redone exactly" (changes: List<Change>) {
     expect state.field() == field
     state.redo()
   }
+}
+
+test "a join changes one place, and the cursor goes to the first twin that differs and has a hint" (
+  changes: List<Change>,
+  sample: SampleSymmetry,
+) {
+  symmetry = sample.symmetry()
+  opened = App.new(field_after(changes), :no_color)
+  for hint in opened.design.hints {
+    var state = copy opened
+    state.design.edit_value(design => design.set_symmetry(symmetry))
+    state.cursor = hint.at()
+    state.join()
+    expect state.design.loop_count() == opened.design.loop_count() - 1
+    expect is_same_elsewhere(sheet_of(opened.field()), sheet_of(state.field()), hint.at())
+
+    sheet = sheet_of(state.field())
+    spots = state.design.hints.map(other => other.at())
+    differing = plain_set(symmetry, hint.at()).filter(at => sheet.get(at) != sheet.get(hint.at()))
+    expect state.cursor == (differing.first_where(at => spots.has(at)) else hint.at())
+  }
+}
+
+fn is_same_elsewhere(a: Sheet, b: Sheet, changed: Point) -> Bool {
+  a.filter((at, _) => at != changed) == b.filter((at, _) => at != changed)
 }

@@ -60,6 +60,12 @@ pub fn Design.joined_at(self, at: Point) -> Design? {
   @changed_to(hint.applied_to(@woven))
 }
 
+// The first twin that has a hint and differs from this junction.
+pub fn Design.twin_to_join(self, at: Point) -> Point? {
+  twins = @symmetry.twins_of(at)
+  twins.first_where(twin => not @woven.field.are_alike(at, twin) and @hint_at(twin) is not none)
+}
+
 pub fn Design.ink_of(self, stitch: Stitch) -> Ink {
   @inks[@woven.loop_of(stitch) else panic("that stitch isn't painted")]
 }

@@ -357,3 +357,19 @@ test "with symmetry off, c changes nothing and says why" {
   _ = sitting.press("u")
   expect sitting.walls() == ""
 }
+
+test "Enter joins at the cursor alone, and then goes to its twin" {
+  var sitting = Sitting.new()
+  expect sitting.press("t\r").contains("mirror, 1 odd set  3 loops") and sitting.walls() == "C2|"
+  expect sitting.state.cursor == Point { x: 16, y: 1 }
+  expect sitting.press("\r").contains("0 odd sets  2 loops") and sitting.walls() == "C2| Q2|"
+  expect sitting.state.cursor == Point { x: 16, y: 1 }
+  expect sitting.press("\r\r").contains("mirror, 1 odd set  One endless strand")
+}
+
+test "after a join, the cursor passes over a twin that has a hint but is the same" {
+  var sitting = Sitting.of("# # #|#\n\n# # . .\n\n. . . .\n\n#|# #|#")
+  _ = sitting.press_at("G8", "tt\r")
+  expect sitting.state.design.hint_at(Point { x: 2, y: 1 }) is not none
+  expect sitting.walls() == "G2| C8|" and sitting.state.cursor == Point { x: 6, y: 1 }
+}
