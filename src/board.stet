@@ -1,4 +1,4 @@
-// Paints the knot on the screen, with its walls, its hints and the cursor.
+// Paints the knot on the screen, with its walls, its hints, its odd sets and the cursor.
 import extra/tui { Color, Frame, Style }
 import ./design { Design }
 import ./flow { Flow }
@@ -124,6 +124,25 @@ fn Board.hint_style(self, hint: Join) -> Style {
   if hint.wall is none { return Style { bold: true } }
   upper = if hint.first.passes_over() { hint.first } else { hint.second }
   Style { color: inks.color(@ink_of(upper.stitch), @design.palette), reverse: true }
+}
+
+// Puts ( ) around each of the cursor's twins, and ┏ ┛ at the corners of each place of an odd set.
+// No two of these share a character, and none covers a hint or the middle of a wall.
+pub fn Board.draw_symmetry(self, edit frame: Frame, cursor: Point) {
+  style = Style { bold: true }
+  for twin in @design.symmetry.twins_of(cursor) {
+    (column, row) = @position(frame, twin)
+    frame.put(column - 1, row, "(", style)
+    frame.put(column + 2, row, ")", style)
+  }
+
+  for set in @design.odd_sets {
+    for at in set {
+      (column, row) = @position(frame, at)
+      frame.put(column - 1, row - 1, "┏", style)
+      frame.put(column + 2, row + 1, "┛", style)
+    }
+  }
 }
 
 pub fn Board.draw_cursor(self, edit frame: Frame, at: Point) {

@@ -2,6 +2,7 @@ import colors { ColorSupport }
 import ./plan
 import ./reading { Cell, cells_of }
 import ./samples { Change, field_after }
+import ./twins { SampleSymmetry, plain_odd_sets, plain_set, sheet_of }
 
 fn design_of(rows: Str) -> Design { Design.new(plan.parse("Knotwork plan\n{rows}"), :no_color) }
 
@@ -159,5 +160,39 @@ test "near or far, each character shows its pixels, in the color of the loop tha
     expect lit_by(cell.glyph) == lit
     share = shades.count(shade => shade == cell.style.color)
     expect shades.all(other => shades.count(shade => shade == other) <= share)
+  }
+}
+
+test "each twin and odd place in view has its mark, and the walls and hints can still be read" (
+  changes: List<Change>,
+  sample: SampleSymmetry,
+  right: Scroll,
+  down: Scroll,
+) {
+  (field, symmetry) = (field_after(changes), sample.symmetry())
+  knot = Design.new(field, :no_color, symmetry)
+  cursor = Point { x: 5 + right, y: 5 + down }
+  board = Board { design: knot, middle: cursor }
+  var frame = Frame.new(cramped)
+  board.draw_ribbon(edit frame)
+  board.draw_marks(edit frame)
+  before = cells_of(frame)
+  board.draw_symmetry(edit frame, cursor)
+
+  twins = plain_set(symmetry, cursor).filter(at => at != cursor)
+  odd_places = plain_odd_sets(symmetry, sheet_of(field)).flat_map(set => set)
+  for at, cell in cells_of(frame) {
+    // Each Point has four columns, from the one before its own two to the one after them.
+    place = Point { x: at.x / 4 + 1 + right, y: (at.y + 1) / 2 + down }
+    expected = match (at.x % 4, at.y % 2) {
+      (0, 1) if twins.has(place) => '('
+      (3, 1) if twins.has(place) => ')'
+      (0, 0) if odd_places.has(place.moved(0, 1)) => '┏'
+      (3, 0) if odd_places.has(place) => '┛'
+      else => before[at].glyph
+    }
+
+    expect cell.glyph == expected
+    if before[at].glyph is '<' | '>' | '▕' | '▏' { expect cell == before[at] }
   }
 }

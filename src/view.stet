@@ -19,10 +19,12 @@ const help = """
   Tab           go to the next <>, where two loops can be joined
   Enter         join them
   t             symmetry: off, mirror, four-way or half turn
-  c             copy the first place of each set to its twins
+                (  ) marks the cursor's twins
+                ┏  ┛ marks twins that differ, which are odd sets
+  c             make it symmetric, from the top and the left
   u, r          undo, redo
   z             zoom out or in
-  m             hide or show the walls and hints
+  m             hide or show the walls, hints and marks
   s             save the drawing and the guide for inking
   q             quit
 
@@ -141,7 +143,11 @@ fn knot(edit state: App) {
     ui.canvas((edit frame) => {
       shown = Board { design: state.design.value, middle: state.middle, zoom, flow: state.flow }
       shown.draw_ribbon(edit frame)
-      if are_marks_visible(state) { shown.draw_marks(edit frame) }
+      if are_marks_visible(state) {
+        shown.draw_marks(edit frame)
+        shown.draw_symmetry(edit frame, state.cursor)
+      }
+
       shown.draw_cursor(edit frame, state.cursor)
     })
   })

@@ -373,3 +373,15 @@ test "after a join, the cursor passes over a twin that has a hint but is the sam
   expect sitting.state.design.hint_at(Point { x: 2, y: 1 }) is not none
   expect sitting.walls() == "G2| C8|" and sitting.state.cursor == Point { x: 6, y: 1 }
 }
+
+test "a level wall with a hint can be read at a twin that's odd, between squares that are odd" {
+  var sitting = Sitting.of("#-# . .\n\n#-# . #")
+  expect sitting.press_at("G2", "t").contains("━(<>)━")
+}
+
+test "twins and odd sets are marked just while walls and hints are" {
+  var sitting = Sitting.new()
+  (keys, is_marked) = each(("t", true), ("tm", false), ("tz", false), ("tttt", false))
+  screen = sitting.press(" {keys}")
+  for mark in ["(", ")", "┏", "┛"] { expect screen.contains(mark) == is_marked }
+}
