@@ -5,6 +5,7 @@ import ./field { Field, Wall, is_rewalled }
 import ./flow { Flow }
 import ./grid { Point }
 import ./patch { Patch }
+import ./plan { Plan }
 import ./symmetry { Symmetry }
 import ./weave { Weave }
 
@@ -23,7 +24,7 @@ pub type App {
   pub notice: Text = "",
   pub is_confirming_quit: Bool = false,
   // What was last opened or saved, or none if a failed save has left the plan in doubt.
-  pub readonly saved: Frozen<Field>?,
+  pub readonly saved: Frozen<Plan>?,
   // The last of these undoes the latest step, and the last of `undone` redoes the latest undo.
   past: List<Patch> = [],
   undone: List<Patch> = [],
@@ -43,22 +44,25 @@ pub table Action | description: Str {
 // A border that just fits a terminal of 80 by 24.
 pub fn first_field() -> Field { Field.border(9, 5, 2) }
 
-pub fn App.new(take start: Field, palette: ColorSupport) -> App {
+pub fn App.new(take start: Field, palette: ColorSupport, symmetry: Symmetry = :off) -> App {
   middle = start.middle() else Point { x: 1, y: 1 }
-  opened = Design.new(start, palette)
+  opened = Design.new(start, palette, symmetry)
   cursor = opened.hints.first()?.at() else middle
-  App { saved: Frozen.of(start), design: Frozen.of(opened), cursor, middle }
+  saved = Frozen.of(Plan { field: start, symmetry })
+  App { saved, design: Frozen.of(opened), cursor, middle }
 }
 
 pub fn App.field(self) -> read Field { @design.woven.field }
 
 pub fn App.symmetry(self) -> Symmetry { @design.symmetry }
 
+pub fn App.plan(self) -> Plan { Plan { field: @field(), symmetry: @symmetry() } }
+
 pub fn App.has_unsaved_changes(self) -> Bool {
-  not (@saved is some(saved) and saved.value == @field())
+  not (@saved is some(saved) and saved.field == @field() and saved.symmetry == @symmetry())
 }
 
-pub fn App.mark_saved(edit self) { @saved = Frozen.of(@field()) }
+pub fn App.mark_saved(edit self) { @saved = Frozen.of(@plan()) }
 
 // A save that fails may have replaced the plan, so an undo no longer leads back to what's saved.
 pub fn App.mark_save_failed(edit self) {

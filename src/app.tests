@@ -8,7 +8,7 @@ import ./twins { SampleSymmetry, Sheet, marked_sets, plain_odd_sets, plain_set, 
 type Model {
   sheets: List<Sheet>,
   current: Int = 0,
-  saved: Sheet?,
+  saved: (Sheet, Symmetry)?,
   cursor: Point,
   brush: Brush? = none,
   symmetry: Symmetry = :off,
@@ -124,8 +124,8 @@ fn Model.perform(edit self, command: Command) {
     :make_symmetric => @make_symmetric()
     :undo => @current = max(@current - 1, 0)
     :redo => @current = min(@current + 1, @sheets.size - 1)
-    :save => @saved = @sheet()
-    :fail_to_save => if @saved != @sheet() { @saved = none }
+    :save => @saved = (@sheet(), @symmetry)
+    :fail_to_save => if @saved != (@sheet(), @symmetry) { @saved = none }
   }
 }
 
@@ -147,7 +147,7 @@ fn App.perform(edit self, command: Command) {
 test "the editor agrees with a plain model" (changes: List<Change>, commands: List<Command>) {
   var state = App.new(field_after(changes), :no_color)
   start = sheet_of(field_after(changes))
-  var model = Model { sheets: [start], saved: start, cursor: state.cursor }
+  var model = Model { sheets: [start], saved: (start, :off), cursor: state.cursor }
   for command in commands {
     state.perform(command)
     model.perform(command)
@@ -155,7 +155,7 @@ test "the editor agrees with a plain model" (changes: List<Change>, commands: Li
     expect state.cursor == model.cursor and state.brush == model.brush
     expect state.symmetry() == model.symmetry and state.past.size == model.current
     expect state.design.odd_sets == plain_odd_sets(model.symmetry, model.sheet())
-    expect state.has_unsaved_changes() == (model.saved != model.sheet())
+    expect state.has_unsaved_changes() == (model.saved != (model.sheet(), model.symmetry))
   }
 }
 
@@ -252,10 +252,9 @@ test "a join changes one place, and the cursor goes to the first twin that diffe
   sample: SampleSymmetry,
 ) {
   symmetry = sample.symmetry()
-  opened = App.new(field_after(changes), :no_color)
+  opened = App.new(field_after(changes), :no_color, symmetry)
   for hint in opened.design.hints {
     var state = copy opened
-    state.design.edit_value(design => design.set_symmetry(symmetry))
     state.cursor = hint.at()
     state.join()
     expect state.design.loop_count() == opened.design.loop_count() - 1

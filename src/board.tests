@@ -4,7 +4,9 @@ import ./reading { Cell, cells_of }
 import ./samples { Change, field_after }
 import ./twins { SampleSymmetry, plain_odd_sets, plain_set, sheet_of }
 
-fn design_of(rows: Str) -> Design { Design.new(plan.parse("Knotwork plan\n{rows}"), :no_color) }
+fn design_of(rows: Str) -> Design {
+  Design.new(plan.parse("Knotwork plan\n{rows}").field, :no_color)
+}
 
 fn trimmed(text: Str) -> List<Text> { text.trim_end().lines().map(line => copy line.trim_end()) }
 

@@ -2,7 +2,7 @@ import ./plan
 
 test "a color spreads from the join until it fills the loop" {
   wall = Point { x: 8, y: 1 }
-  before = Design.new(plan.parse("Knotwork plan\n# # # #|# # #"), :true_color)
+  before = Design.new(plan.parse("Knotwork plan\n# # # #|# # #").field, :true_color)
   after = before.joined_at(wall) else panic("no hint")
   stitches = after.woven.field.stitches()
   var flow = Flow.between(before, after, wall), fronts = List<Int>()

@@ -18,7 +18,7 @@ test "the chart shows dots, walls, edges and crossings" {
     4  |  o  |
     5  o --- o
     """
-  expect write(Weave.of(plan.parse("Knotwork plan\n# #-#\n\n#\n"))).contains(expected)
+  expect write(Weave.of(plan.parse("Knotwork plan\n# #-#\n\n#\n").field)).contains(expected)
 }
 
 test "the route of a figure of eight" {

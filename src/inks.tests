@@ -1,7 +1,7 @@
 import ./plan
 import ./samples { Change, field_after }
 
-fn woven(row: Str) -> Weave { Weave.of(plan.parse("Knotwork plan\n{row}")) }
+fn woven(row: Str) -> Weave { Weave.of(plan.parse("Knotwork plan\n{row}").field) }
 
 test "no two inks share a color" {
   expect color_count(:true_color) == 512_000

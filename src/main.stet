@@ -7,6 +7,7 @@ import screen_io { ScreenIo }
 import terminal
 import extra/term_ui as ui
 import ./app { App }
+import ./plan { Plan }
 import ./saving
 import ./storage
 import ./view
@@ -24,7 +25,8 @@ const time_to_stop = 5s
 
 fn open(folder: Path) -> App {
   loaded = storage.load(folder)
-  var state = App.new(loaded else app.first_field(), terminal.palette(:output))
+  start = loaded else Plan { field: app.first_field(), symmetry: :off }
+  var state = App.new(start.field, terminal.palette(:output), start.symmetry)
   var notices = List<Text>()
   if loaded is not none and not storage.has_pages_for(folder, state.design.woven) {
     notices.push("The saved drawing or guide doesn't match this knot. s saves them again.")
@@ -60,7 +62,7 @@ fn run_on_screen(edit state: App, folder: Path) -> ui.Ending {
 
 fn keep_unsaved_changes(state: App, folder: Path) {
   if not state.has_unsaved_changes() { return }
-  name = storage.rescue(folder, state.field()) catch e {
+  name = storage.rescue(folder, state.plan()) catch e {
     return Log.line("knotwork: your unsaved changes couldn't be kept: {e}")
   }
 

@@ -6,7 +6,6 @@ import system { FakeDisk, FakeEnv, FakeLog, FakeStdin, FakeStdout }
 import unix { FakeTerminal }
 import ./guide
 import ./picture
-import ./plan
 import ./weave { Weave }
 
 with Env = FakeEnv.new(),
@@ -119,6 +118,8 @@ const edits: List<(Text, Text)> = [
   ("lll ", "Knotwork plan\n# # #\n"),
   ("pj", "Knotwork plan\n# #\n\n. #\n"),
   ("xh", "Knotwork plan\n"),
+  ("t", "Knotwork plan\nSymmetry: mirror about line 3, column 2\n# #\n"),
+  ("ttx", "Knotwork plan\nSymmetry: four-way about line 3, column 2\n. .\n"),
 ]
 
 test "q asks about every kind of change" {
@@ -158,7 +159,7 @@ test "however it's stopped, changes are on the disk before the terminal is put b
 test "Esc goes back from the question, and a new design is rescued too" {
   run_as_written()
   expect run_with("\rq\x1b\r\r\x03") == 130
-  expect plan.parse(io.read_text("knot/knot-unsaved.txt")).walls.size == 2
+  expect plan.parse(io.read_text("knot/knot-unsaved.txt")).field.walls.size == 2
 }
 
 test "a second interruption leaves the first one's work alone" {
@@ -194,9 +195,9 @@ fn expect_warning_unless_files_agree() {
 
 test "wherever a save is cut off, the next start warns unless the three files agree" {
   earlier = plan.parse(figure_of_eight)
-  _ = storage.save("knot", Weave.of(earlier), none)
+  _ = storage.save("knot", Weave.of(earlier.field), :off, none)
   simulate(() => sim.with_crashes(() => {
-    _ = storage.save("knot", Weave.of(plan.parse(two_rings)), earlier) catch _ { none }
+    _ = storage.save("knot", Weave.of(plan.parse(two_rings).field), :off, earlier) catch _ { none }
   }))
 
   Disk.restart(Sim.below(9))
@@ -204,7 +205,7 @@ test "wherever a save is cut off, the next start warns unless the three files ag
 }
 
 test "so it does if a file is changed or removed, and it still mentions a rescue" {
-  _ = storage.save("knot", Weave.of(plan.parse(figure_of_eight)), none)
+  _ = storage.save("knot", Weave.of(plan.parse(figure_of_eight).field), :off, none)
   _ = storage.rescue("knot", plan.parse(two_rings))
   (name, contents) = each(
     ("plan", some(two_rings)),
@@ -240,4 +241,24 @@ test "a damaged plan is refused" {
   write_plan("Knotwork plan\n#?#\n")
   expect run_with("sq") == 1 and Log.lines.any(line => line.contains("line 2, column 2"))
   expect io.read_text("knot/knot-plan.txt") == "Knotwork plan\n#?#\n"
+}
+
+test "a symmetry that can't be read is refused too" {
+  run_as_written()
+  damaged = "Knotwork plan\nSymmetry: spiral about line 3, column 2\n# #\n"
+  write_plan(damaged)
+  expect run_with("sq") == 1 and Log.lines.any(line => line.contains("line 2 "))
+  expect io.read_text("knot/knot-plan.txt") == damaged
+}
+
+test "the symmetry comes back with its middle, though the paint has moved from it" {
+  run_as_written()
+  expect run_with("{"l".repeat(17)} tusq") == 0
+  var opened = open("knot")
+  expect opened.symmetry() is :mirror(_) and opened.design.odd_sets.size == 6
+  expect opened.notice == "" and not opened.has_unsaved_changes()
+
+  opened.move(4 - opened.cursor.x, 1 - opened.cursor.y)
+  opened.act()
+  expect opened.field().walls.map((at, _) => (at.x, at.y)) == [(4, 1), (16, 1)]
 }

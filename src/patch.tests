@@ -7,6 +7,6 @@ test "a patch turns any field into any other" (first: List<Change>, second: List
 }
 
 test "two squares come back together with the wall between them" {
-  pair = plan.parse("Knotwork plan\n#|#\n")
+  pair = plan.parse("Knotwork plan\n#|#\n").field
   expect Patch.between(Field.new(), pair).applied_to(Field.new()) == pair
 }

@@ -35,15 +35,15 @@ fn quit_dialog(edit state: App, folder: Path) {
 // Returns whether it worked, and tells the user too.
 fn save(edit state: App, folder: Path) -> Bool {
   claim if result {
-    any storage.save(into, saved, _) returned _ {
-      into == folder and identical(saved, state.design.woven)
+    any storage.save(into, saved, symmetry, _) returned _ {
+      into == folder and identical(saved, state.design.woven) and symmetry == state.symmetry()
     }
   }
 
   // Changes never count as saved after a save that failed.
   claim if not result and (old state).has_unsaved_changes() { state.has_unsaved_changes() }
 
-  kept = storage.save(folder, state.design.woven, state.saved?.value) catch e {
+  kept = storage.save(folder, state.design.woven, state.symmetry(), state.saved?.value) catch e {
     state.mark_save_failed()
     state.notice = "Couldn't save: {e}"
     return false

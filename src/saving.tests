@@ -3,15 +3,15 @@ import system { FakeDisk }
 import tasks
 import ./guide
 import ./picture
-import ./plan
 
 with Fs, Disk, FileInfo, FileControl = FakeDisk.new()
 
 fn new_sitting() -> App {
-  App.new(storage.load("card") else app.first_field(), :no_color)
+  loaded = storage.load("card") else return App.new(app.first_field(), :no_color)
+  App.new(loaded.field, :no_color, loaded.symmetry)
 }
 
-fn plan_of(state: App) -> Text { plan.write(state.field()) }
+fn plan_of(state: App) -> Text { state.plan().text() }
 
 test "a save from a forgotten window doesn't destroy what another has saved" {
   var forgotten = new_sitting(), busy = new_sitting()
@@ -27,7 +27,7 @@ fn has_file_with(text: Str) -> Bool {
 }
 
 type Window = Int where 0 <= it <= 2
-type Deed = paint | undo | restart
+type Deed = paint | undo | step_symmetry | restart
 
 // Each deed is followed by a save.
 test "each sitting's last save is kept, whatever the others do" (deeds: List<(Window, Deed)>) {
@@ -46,6 +46,7 @@ test "each sitting's last save is kept, whatever the others do" (deeds: List<(Wi
         state.act()
       }
       :undo => state.undo()
+      :step_symmetry => state.step_symmetry()
       :restart => {
         state = new_sitting()
         seen[window] = plan_of(state)

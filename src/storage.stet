@@ -1,9 +1,9 @@
 // A design's files, which share a folder.
 import io
-import ./field { Field }
 import ./guide
 import ./picture
-import ./plan
+import ./plan { Plan }
+import ./symmetry { Symmetry }
 import ./weave { Weave }
 
 fn plan_file(folder: Path) -> Path { "{folder}/knot-plan.txt" }
@@ -17,7 +17,7 @@ const replaced_stem = "knot-replaced"
 const time_to_wait = 10s
 
 // Returns none if nothing has been saved there yet.
-pub fn load(folder: Path) -> Field? {
+pub fn load(folder: Path) -> Plan? {
   text = io.read_text(plan_file(folder)) catch io.Error { reason: :missing, .. } { return none }
 
   plan.parse(text)
@@ -25,11 +25,11 @@ pub fn load(folder: Path) -> Field? {
 
 // `known` is the knot that this sitting last opened or saved. Any other that's there now is someone
 // else's work, so its plan is set aside first, and this returns the name of that file.
-pub fn save(folder: Path, woven: Weave, known: Field?) -> Text? {
+pub fn save(folder: Path, woven: Weave, symmetry: Symmetry, known: Plan?) -> Text? {
   // A save that succeeds has written all three files for this knot, to outlast a power cut.
   claim if succeeds {
     any io.save(path, text, durable) returned _ {
-      path == plan_file(folder) and text == plan.write(woven.field).bytes and durable
+      path == plan_file(folder) and text == plan.write(woven.field, symmetry).bytes and durable
     }
   }
 
@@ -51,26 +51,27 @@ pub fn save(folder: Path, woven: Weave, known: Field?) -> Text? {
     path == plan_file(folder) or path == drawing_file(folder) or path == guide_file(folder)
   }
 
+  plan_text = plan.write(woven.field, symmetry)
   io.make_folders(folder)
   _lock = io.lock("{folder}/", time_to_wait)
-  kept: Text? = if has_other_plan(folder, woven.field, known) {
+  kept: Text? = if has_other_plan(folder, plan_text, known) {
     set_aside(folder, replaced_stem, io.read(plan_file(folder)))
   } else {
     none
   }
 
   // The plan goes first, since the other two can be made again from it.
-  io.save(plan_file(folder), plan.write(woven.field))
+  io.save(plan_file(folder), plan_text)
   io.save(drawing_file(folder), picture.drawing(woven.field))
   io.save(guide_file(folder), guide.write(woven))
   kept
 }
 
 // A plan that can't be opened counts too, since it may have just one mistake.
-fn has_other_plan(folder: Path, current: Field, known: Field?) -> Bool {
+fn has_other_plan(folder: Path, current: Str, known: Plan?) -> Bool {
   loaded = load(folder) catch _ { return true }
-  found = plan.write(loaded else return false)
-  found != plan.write(current) and found != known.map(field => plan.write(field))
+  found = loaded?.text() else return false
+  found != current and found != known?.text()
 }
 
 // Whether the saved drawing and guide are those of this knot.
@@ -86,9 +87,9 @@ fn is_holding(file: Path, text: Str) -> Bool {
 }
 
 // Keeps changes that the user had no chance to save, and returns their file's name.
-pub fn rescue(folder: Path, unsaved: Field) -> Text {
+pub fn rescue(folder: Path, unsaved: Plan) -> Text {
   io.make_folders(folder)
-  set_aside(folder, unsaved_stem, plan.write(unsaved))
+  set_aside(folder, unsaved_stem, unsaved.text())
 }
 
 // Writes a file under the first free name of STEM.txt, STEM-2.txt and so on, and returns that name.

@@ -1,25 +1,28 @@
 import sim
 import system { FakeDisk }
 import tasks
+import ./field { Field }
 
 with Fs, Disk, FileInfo, FileControl = FakeDisk.new()
 
+fn plain(field: Field) -> Plan { Plan { field, symmetry: :off } }
+
 test "whatever fails in a save, the old design or the new one opens" {
   (earlier, later) = (Field.border(2, 2, 1), Field.border(3, 3, 1))
-  _ = save("card", Weave.of(earlier), none)
+  _ = save("card", Weave.of(earlier), :off, none)
   simulate(() => sim.with_crashes(() => {
-    _ = save("card", Weave.of(later), earlier) catch _ { none }
+    _ = save("card", Weave.of(later), :off, plain(earlier)) catch _ { none }
   }))
 
   Disk.restart(Sim.below(9))
   opened = load("card")
-  expect opened == earlier or opened == later
+  expect opened == plain(earlier) or opened == plain(later)
 }
 
 // What each file should hold for this knot.
 fn files_for(field: Field) -> Map<Text, Text> {
   var files = Map<Text, Text>()
-  files["knot-plan.txt"] = plan.write(field)
+  files["knot-plan.txt"] = plan.write(field, :off)
   files["knot-drawing.txt"] = picture.drawing(field)
   files["knot-guide.txt"] = guide.write(Weave.of(field))
   files
@@ -32,9 +35,9 @@ fn names_saved_for(field: Field) -> List<Text> {
 
 test "a save that succeeds has replaced all three files, and one that fails tears none" {
   (earlier, later) = (Field.border(2, 2, 1), Field.border(3, 3, 1))
-  _ = save("card", Weave.of(earlier), none)
+  _ = save("card", Weave.of(earlier), :off, none)
   has_succeeded = simulate(() => sim.with_crashes(() => {
-    _ = save("card", Weave.of(later), earlier) catch _ { return false }
+    _ = save("card", Weave.of(later), :off, plain(earlier)) catch _ { return false }
     true
   }))
 
@@ -47,7 +50,7 @@ test "a save that succeeds has replaced all three files, and one that fails tear
 
 test "a save fails if any one file can't be written" {
   io.make_folders("card/knot-{each("plan", "drawing", "guide")}.txt")
-  expect save("card", Weave.of(Field.border(2, 2, 1)), none) fails io.Error { .. }
+  expect save("card", Weave.of(Field.border(2, 2, 1)), :off, none) fails io.Error { .. }
 }
 
 test "a plan that can't be read isn't taken for a missing one" {
@@ -58,26 +61,30 @@ test "a plan that can't be read isn't taken for a missing one" {
 
 test "two sittings that save at once tear no file" {
   fields = [Field.border(2, 2, 1), Field.border(3, 3, 1)]
-  _ = simulate(only: [], () => tasks.map(fields, field => save("card", Weave.of(field), none)))
+  _ = simulate(
+    only: [],
+    () => tasks.map(fields, field => save("card", Weave.of(field), :off, none)),
+  )
   expect fields.sum(field => names_saved_for(field).size) == 3
 }
 
 test "whatever fails in a save, another sitting's plan is still there" {
   (theirs, mine) = (Field.border(2, 2, 1), Field.border(3, 3, 1))
-  _ = save("card", Weave.of(theirs), none)
+  _ = save("card", Weave.of(theirs), :off, none)
   simulate(() => sim.with_crashes(() => {
-    _ = save("card", Weave.of(mine), Field.new()) catch _ { none }
+    _ = save("card", Weave.of(mine), :off, plain(Field.new())) catch _ { none }
   }))
 
   Disk.restart(Sim.below(9))
-  expect load("card") == theirs or io.read_text("card/knot-replaced.txt") == plan.write(theirs)
+  expect load("card") == plain(theirs)
+    or io.read_text("card/knot-replaced.txt") == plan.write(theirs, :off)
 }
 
 test "a plan that was damaged during the sitting is set aside as it is" {
   field = Field.border(2, 2, 1)
   damaged: List<u8> = each(copy "Knotwork plan\n#?#\n".bytes, [0xff])
   Fs.write_file("card/knot-plan.txt", damaged)
-  expect save("card", Weave.of(field), field) == "knot-replaced.txt"
+  expect save("card", Weave.of(field), :off, plain(field)) == "knot-replaced.txt"
   expect io.read("card/knot-replaced.txt") == damaged
   expect names_set_aside("card") == ["knot-replaced.txt"]
 }
@@ -86,12 +93,13 @@ test "nothing is set aside for the plan that was opened or is being saved, howev
   Fs.write_file("card/knot-plan.txt", "Knotwork plan\r\n. # #  \r\n\r\n")
   (pair, other) = (Field.border(2, 1, 1), Field.border(3, 3, 1))
   (current, known) = each((other, pair), (pair, other))
-  expect save("card", Weave.of(current), known) is none and names_set_aside("card").is_empty()
+  expect save("card", Weave.of(current), :off, plain(known)) is none
+    and names_set_aside("card").is_empty()
 }
 
 test "a save gives up if another never finishes, and changes nothing" {
   io.make_folders("card")
   _lock = io.lock("card/")
-  expect save("card", Weave.of(Field.new()), none) fails io.Error { reason: :busy, .. }
+  expect save("card", Weave.of(Field.new()), :off, none) fails io.Error { reason: :busy, .. }
   expect io.list_names("card").is_empty()
 }

@@ -14,6 +14,13 @@ pub table Symmetry.title(self) -> Str {
   :half_turn(_) => "half turn"
 }
 
+pub fn Symmetry.middle(self) -> Point? {
+  match self {
+    :off => none
+    :mirror(middle) | :four_way(middle) | :half_turn(middle) => middle
+  }
+}
+
 // The middle is chosen on leaving off, so this returns none then if nothing is painted.
 pub fn Symmetry.next(self, field: Field) -> Symmetry? {
   match self {
