@@ -1,6 +1,7 @@
 // The guide for inking: a grid to pencil in, and then each loop's route across it.
 import ./field { Field }
 import ./grid { Point, Step }
+import ./symmetry { Symmetry }
 import ./weave { Weave }
 
 const moves_per_line = 6
@@ -25,9 +26,17 @@ const ink_instructions = """
     turn   curve away just short of the wall, as a ball would bounce off it
   """
 
-pub fn write(woven: Weave) -> Text {
-  (first, last) =
-    woven.field.corners() else return "Nothing is painted, so there's nothing to ink.\n"
+const odd_set_instructions = """
+  Each line below is a set of places where the pattern is broken. Ink each
+  place as the grid has it, and not like its twins.
+  """
+
+pub fn write(woven: Weave, symmetry: Symmetry) -> Text {
+  (first, last) = woven.field.corners() else {
+    note = if symmetry is :off { "" } else { "\n{symmetry_note(symmetry, [])}\n" }
+    return "Nothing is painted, so there's nothing to ink.\n{note}"
+  }
+
   size = "{(last.x - first.x) / 2} by {(last.y - first.y) / 2} squares"
   crossings = woven.loops.sum(route => route.count(step => verb(woven.field, step) is :over))
   var sections: List<Text> = [
@@ -35,15 +44,33 @@ pub fn write(woven: Weave) -> Text {
     "{size}, {woven.loops.size.with_noun("loop", "loops")}, {crossings.with_noun("crossing", "crossings")}.",
     pencil_instructions,
     chart(woven.field, first, last),
-    ink_instructions,
   ]
 
+  if symmetry is not :off {
+    odd_sets = symmetry.odd_sets(woven.field).map(set => names_on_grid(set, first, last))
+    sections.push(symmetry_note(symmetry, odd_sets))
+  }
+
+  sections.push(ink_instructions)
   for index, route in woven.loops {
     sections.push("Loop {index + 1}. {directions(woven.field, route, first)}")
   }
 
   sections.push("When the ink is dry, rub out the pencil.\n")
   sections.join("\n\n")
+}
+
+fn symmetry_note(symmetry: Symmetry, odd_sets: [Text]) -> Text {
+  var text = "Symmetry: {symmetry.title()}, with {odd_sets.size.with_noun("odd set")}."
+  if not odd_sets.is_empty() { text.add("\n{odd_set_instructions}\n") }
+  for names in odd_sets { text.add("\n  {names}") }
+  text
+}
+
+// The grid covers just the paint, so a twin may lie outside it.
+fn names_on_grid(places: [Point], first: Point, last: Point) -> Text {
+  on_grid = places.filter(at => first.x <= at.x <= last.x and first.y <= at.y <= last.y)
+  on_grid.map(at => point_name(at, first)).join(" ")
 }
 
 // A, B, and so on to Z, and then AA, AB.

@@ -2,11 +2,12 @@ import ./picture
 import ./plan
 import ./reading { inked_pixels, top_left }
 import ./samples { Change, card, field_after }
+import ./twins { SampleSymmetry, plain_odd_sets, sheet_of }
 
 expect [0, 25, 26, 701, 702].map(index => column_name(index)) == ["A", "Z", "AA", "ZZ", "AAA"]
 
 test "an empty field has nothing to ink" {
-  expect write(Weave.of(Field.new())).contains("nothing to ink")
+  expect write(Weave.of(Field.new()), :off).contains("nothing to ink")
 }
 
 test "the chart shows dots, walls, edges and crossings" {
@@ -18,7 +19,7 @@ test "the chart shows dots, walls, edges and crossings" {
     4  |  o  |
     5  o --- o
     """
-  expect write(Weave.of(plan.parse("Knotwork plan\n# #-#\n\n#\n").field)).contains(expected)
+  expect write(Weave.of(plan.parse("Knotwork plan\n# #-#\n\n#\n").field), :off).contains(expected)
 }
 
 test "the route of a figure of eight" {
@@ -27,7 +28,7 @@ test "the route of a figure of eight" {
       turn B1   over C2   turn D3   turn E2   turn D1   under C2
       turn B3   turn A2
     """
-  text = write(Weave.of(Field.border(2, 1, 1)))
+  text = write(Weave.of(Field.border(2, 1, 1)), :off)
   expect text.contains("2 by 1 squares, 1 loop, 1 crossing.") and text.contains(expected)
 }
 
@@ -35,7 +36,7 @@ test "the written routes close, alternate, and pass each crossing both ways" (
   changes: List<Change>,
 ) {
   woven = Weave.of(field_after(changes))
-  text = write(woven)
+  text = write(woven, :off)
   routes = text.split_text("\n\n").filter(section => section.starts_with("Loop "))
   expect routes.size == woven.loops.size
 
@@ -169,7 +170,7 @@ fn follow_route(route: Str, pencil: Chart, inked: Set<Point>) -> List<Point> {
 
 fn expect_guide_fits(field: Field) {
   origin = top_left(field) else return
-  text = write(Weave.of(field))
+  text = write(Weave.of(field), :off)
   sections = text.split_text("\n\n")
   pencil = Chart.parse(
     sections.first_where(section => section.trim_start().starts_with("A ")) else panic("no chart")
@@ -208,5 +209,37 @@ test "they agree on cards that need longer letters and numbers" {
   (columns, rows) = each((30, 20), (360, 2), (3, 60))
   field = card(i32(columns), i32(rows))
   expect_guide_fits(field)
-  expect write(Weave.of(field)).contains("\n{columns} by {rows} squares, ")
+  expect write(Weave.of(field), :off).contains("\n{columns} by {rows} squares, ")
+}
+
+test "the guide names a symmetry that's on, even with no odd set or no paint" {
+  woven = Weave.of(each(Field.border(9, 5, 2), Field.new()))
+  text = write(woven, :four_way(Point { x: 9, y: 5 }))
+  expect text.contains("\nSymmetry: four-way, with 0 odd sets.\n") and not text.contains("broken")
+  expect not write(woven, :off).lower_ascii().contains("symmetry")
+}
+
+test "each odd set is listed by its places on the grid, and the rest of the guide is the same" (
+  changes: List<Change>,
+  sample: SampleSymmetry,
+) {
+  (field, symmetry) = (each(field_after(changes), card(8, 3)), sample.symmetry())
+  origin = top_left(field) else return
+  odd_sets = plain_odd_sets(symmetry, sheet_of(field))
+  if odd_sets.is_empty() { return }
+
+  var sections = write(Weave.of(field), symmetry).split_text("\n\n").list()
+  at = sections.find_where(section => section.starts_with("Symmetry: ")) else panic("no symmetry")
+  grid = sections[at - 1].lines()
+  letters = grid[0].words().list()
+  expected = odd_sets.map(set => set.filter_map(place => {
+    (column, row) = (place.x - origin.x, place.y - origin.y + 1)
+    if 1 <= row < grid.size { some("{try letters.get(column)}{row}") } else { none }
+  }))
+
+  expect sections[at].contains("{symmetry.title()}, with {odd_sets.size} odd set")
+  expect sections[at + 1] == expected.map(names => "  {names.join(" ")}").join("\n")
+  expect expected.all(names => not names.is_empty())
+  sections.remove_range(at, at + 2)
+  expect sections.join("\n\n") == write(Weave.of(field), :off)
 }

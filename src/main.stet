@@ -28,7 +28,8 @@ fn open(folder: Path) -> App {
   start = loaded else Plan { field: app.first_field(), symmetry: :off }
   var state = App.new(start.field, terminal.palette(:output), start.symmetry)
   var notices = List<Text>()
-  if loaded is not none and not storage.has_pages_for(folder, state.design.woven) {
+  if loaded is not none
+      and not storage.has_pages_for(folder, state.design.woven, state.symmetry()) {
     notices.push("The saved drawing or guide doesn't match this knot. s saves them again.")
   }
 

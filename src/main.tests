@@ -188,8 +188,8 @@ fn expect_warning_unless_files_agree() {
   opened = open("knot")
   drawing = Fs.files.get("knot/knot-drawing.txt")?.utf8()
   inking = Fs.files.get("knot/knot-guide.txt")?.utf8()
-  do_agree =
-    drawing == picture.drawing(opened.field()) and inking == guide.write(opened.design.woven)
+  do_agree = drawing == picture.drawing(opened.field())
+    and inking == guide.write(opened.design.woven, opened.symmetry())
   expect opened.notice.contains("s saves") == not do_agree
 }
 
@@ -254,6 +254,9 @@ test "a symmetry that can't be read is refused too" {
 test "the symmetry comes back with its middle, though the paint has moved from it" {
   run_as_written()
   expect run_with("{"l".repeat(17)} tusq") == 0
+  listed = "\n\n  B2\n  B4\n  B6\n  F6 P6\n  B8\n  B10\n\n"
+  expect io.read_text("knot/knot-guide.txt").contains(listed)
+
   var opened = open("knot")
   expect opened.symmetry() is :mirror(_) and opened.design.odd_sets.size == 6
   expect opened.notice == "" and not opened.has_unsaved_changes()
@@ -261,4 +264,30 @@ test "the symmetry comes back with its middle, though the paint has moved from i
   opened.move(4 - opened.cursor.x, 1 - opened.cursor.y)
   opened.act()
   expect opened.field().walls.map((at, _) => (at.x, at.y)) == [(4, 1), (16, 1)]
+}
+
+test "the guide says where the pattern was broken to make one strand" {
+  run_as_written()
+  expect run_with("t\r\r\r\rsq") == 0
+  text = io.read_text("knot/knot-guide.txt")
+  expect text.contains(" 1 loop,") and text.contains("Symmetry: mirror, with 1 odd set.")
+  expect text.contains("\n\n  E2 O2\n\n")
+}
+
+test "a knot that was saved before there was symmetry opens with it off, and can be given one" {
+  run_as_written()
+  (full, sides) = ("# # # # # # # # # #", "# # . . . . . . # #")
+  old_plan = "Knotwork plan\n{[full, full, sides, sides, full, full].join("\n\n")}\n"
+  write_plan(old_plan)
+  expect run_with("sq") == 0 and io.read_text("knot/knot-plan.txt") == old_plan
+  opened = open("knot")
+  expect opened.symmetry() is :off and opened.notice == ""
+
+  // If q didn't ask, the keys after it would be lost.
+  expect run_with("tq\x1bll llllll sq") == 0
+  saved = open("knot")
+  expect saved.field().walls.keys().map(at => (at.x, at.y)) == [(4, 1), (10, 1), (16, 1)]
+  expect saved.field().walls.all((_, wall) => wall is :upright)
+  expect saved.design.loop_count() == 1 and saved.design.odd_sets.is_empty()
+  expect saved.symmetry() is :mirror(_) and saved.notice == ""
 }

@@ -75,7 +75,7 @@ test "sittings that save at once leave one knot's three files, and lose no plan"
   expect outcomes.all(is_saved => is_saved)
   opened = new_sitting()
   expect io.read_text("card/knot-drawing.txt") == picture.drawing(opened.field())
-  expect io.read_text("card/knot-guide.txt") == guide.write(opened.design.woven)
+  expect io.read_text("card/knot-guide.txt") == guide.write(opened.design.woven, opened.symmetry())
   expect sittings.all(state => has_file_with(plan_of(state)))
 }
 

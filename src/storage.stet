@@ -41,7 +41,7 @@ pub fn save(folder: Path, woven: Weave, symmetry: Symmetry, known: Plan?) -> Tex
 
   claim if succeeds {
     any io.save(path, text, durable) returned _ {
-      path == guide_file(folder) and text == guide.write(woven).bytes and durable
+      path == guide_file(folder) and text == guide.write(woven, symmetry).bytes and durable
     }
   }
 
@@ -63,7 +63,7 @@ pub fn save(folder: Path, woven: Weave, symmetry: Symmetry, known: Plan?) -> Tex
   // The plan goes first, since the other two can be made again from it.
   io.save(plan_file(folder), plan_text)
   io.save(drawing_file(folder), picture.drawing(woven.field))
-  io.save(guide_file(folder), guide.write(woven))
+  io.save(guide_file(folder), guide.write(woven, symmetry))
   kept
 }
 
@@ -75,9 +75,9 @@ fn has_other_plan(folder: Path, current: Str, known: Plan?) -> Bool {
 }
 
 // Whether the saved drawing and guide are those of this knot.
-pub fn has_pages_for(folder: Path, woven: Weave) -> Bool {
+pub fn has_pages_for(folder: Path, woven: Weave, symmetry: Symmetry) -> Bool {
   is_holding(drawing_file(folder), picture.drawing(woven.field))
-    and is_holding(guide_file(folder), guide.write(woven))
+    and is_holding(guide_file(folder), guide.write(woven, symmetry))
 }
 
 // A file that can't be read is no use for inking either.

@@ -24,7 +24,7 @@ fn files_for(field: Field) -> Map<Text, Text> {
   var files = Map<Text, Text>()
   files["knot-plan.txt"] = plan.write(field, :off)
   files["knot-drawing.txt"] = picture.drawing(field)
-  files["knot-guide.txt"] = guide.write(Weave.of(field))
+  files["knot-guide.txt"] = guide.write(Weave.of(field), :off)
   files
 }
 
