@@ -4,7 +4,7 @@ import ./field { Field, is_rewalled }
 import ./grid { Point, Stitch }
 import ./inks { Ink, are_distinct, carried_over }
 import ./joins { Join, is_complete, suggestions }
-import ./symmetry { Symmetry }
+import ./symmetry { Symmetry, is_symmetric }
 import ./weave { Weave }
 
 pub type Design {
@@ -19,6 +19,7 @@ pub type Design {
   // No hint is ever left over from an earlier weave, and none is missing.
   claim every hint in @hints { hint.fits(@woven) }
   claim is_complete(@hints, @woven)
+  claim @odd_sets.is_empty() == is_symmetric(@symmetry, @woven.field)
 
 pub fn Design.new(take start: Field, palette: ColorSupport, symmetry: Symmetry = :off) -> Design {
   woven = Weave.of(start)

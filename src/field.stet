@@ -19,7 +19,7 @@ pub spec fn is_between(squares: Set<Square>, at: Point) -> Bool {
     or (has_center(squares, at.x, at.y - 1) and has_center(squares, at.x, at.y + 1))
 }
 
-spec fn has_center(squares: Set<Square>, x: Int, y: Int) -> Bool {
+pub spec fn has_center(squares: Set<Square>, x: Int, y: Int) -> Bool {
   x.floor_mod(2) == 1
     and y.floor_mod(2) == 1
     and i32.of(x.floor_div(2)) is some(column)
