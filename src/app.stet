@@ -4,9 +4,9 @@ import ./design { Design }
 import ./field { Field, Wall, is_rewalled }
 import ./flow { Flow }
 import ./grid { Point }
-import ./patch { Patch }
+import ./patch { Patch, leads }
 import ./plan { Plan }
-import ./symmetry { Symmetry }
+import ./symmetry { Symmetry, is_symmetric }
 import ./weave { Weave }
 
 pub type App {
@@ -69,8 +69,29 @@ pub fn App.mark_save_failed(edit self) {
   if @has_unsaved_changes() { @saved = none }
 }
 
+// The symmetry is the same, and if no set was odd, none is now.
+spec fn keeps_symmetry(before: App, after: App) -> Bool {
+  after.symmetry() == before.symmetry()
+    and (is_symmetric(after.symmetry(), after.field())
+      or not is_symmetric(before.symmetry(), before.field()))
+}
+
+// A change adds one step to the history, which leads back to just what was there. If nothing has
+// changed, neither has the history.
+spec fn is_one_step(before: App, after: App) -> Bool {
+  if after.field() == before.field() {
+    identical(after.past, before.past) and identical(after.undone, before.undone)
+  } else {
+    after.past.last() is some(step)
+      and identical(after.past, before.past + [step])
+      and leads(step, after.field(), before.field())
+  }
+}
+
 // The cursor goes half a square at a time, or a whole one while a brush is down.
 pub fn App.move(edit self, right: Int, down: Int) {
+  claim keeps_symmetry(old self, self) and is_one_step(old self, self)
+
   stride = if @brush is none { 1 } else { 2 }
   @cursor = @cursor.moved(right * stride, down * stride)
   @apply_brush()
@@ -78,6 +99,8 @@ pub fn App.move(edit self, right: Int, down: Int) {
 
 // Puts this brush down on the cursor's square, or lifts it if it's down already.
 pub fn App.toggle_brush(edit self, brush: Brush) {
+  claim keeps_symmetry(old self, self) and is_one_step(old self, self)
+
   if @brush == brush { return @lift_brush() }
   square = @cursor.square() else return
   @cursor = square.center()
@@ -88,15 +111,17 @@ pub fn App.toggle_brush(edit self, brush: Brush) {
 pub fn App.lift_brush(edit self) { @brush = none }
 
 fn App.apply_brush(edit self) {
+  claim keeps_symmetry(old self, self) and is_one_step(old self, self)
+
   brush = @brush else return
   square = @cursor.square() else return
   is_painting = brush is :painting
-  if @symmetry().set_of(square.center()).all(at => @field().is_painted(at) == is_painting) {
-    return
-  }
+  set = @symmetry().set_of(square.center())
+  wrong = set.first_where(at => @field().is_painted(at) != is_painting) else return
 
   var changed = copy @field()
   @symmetry().set_paint(edit changed, square, is_painting)
+  prove changed.is_painted(wrong) == is_painting
   @commit(@design.changed_to(Weave.of(changed)))
 }
 
@@ -122,6 +147,8 @@ pub fn App.action(self) -> Action? {
 }
 
 pub fn App.act(edit self) {
+  claim keeps_symmetry(old self, self) and is_one_step(old self, self)
+
   action = @action() else return
   square = @cursor.square() else return
   symmetry = @symmetry()
@@ -138,6 +165,8 @@ pub fn App.act(edit self) {
 }
 
 pub fn App.step_symmetry(edit self) {
+  claim identical(@field(), (old self).field()) and is_one_step(old self, self)
+
   next = @symmetry().next(@field()) else {
     @notice = "Symmetry stays off, since nothing is painted to give it a middle."
     return
@@ -147,6 +176,9 @@ pub fn App.step_symmetry(edit self) {
 }
 
 pub fn App.make_symmetric(edit self) {
+  claim is_symmetric(@symmetry(), @field())
+  claim keeps_symmetry(old self, self) and is_one_step(old self, self)
+
   if @symmetry() is :off {
     @notice = "There's nothing to copy while symmetry is off. t chooses one."
     return
@@ -166,6 +198,8 @@ pub fn App.join(edit self) {
     identical(@design, old @design)
   }
 
+  claim is_one_step(old self, self)
+
   joined = @design.joined_at(@cursor) else return @visit_hint(0)
   @commit(joined)
   if @design.twin_to_join(@cursor) is some(twin) { @cursor = twin }
@@ -183,6 +217,12 @@ pub fn App.visit_hint(edit self, offset: Int) {
 }
 
 pub fn App.undo(edit self) {
+  claim if (old @past).last() is some(step) {
+    identical(old @past, @past + [step]) and every before: Field {
+      if leads(step, (old self).field(), before) { @field() == before }
+    }
+  }
+
   earlier = @past.pop() else return
   later = @restore(earlier)
   @undone.push(later)
