@@ -66,6 +66,7 @@ spec fn has_symmetric_walls(symmetry: Symmetry, walls: Map<Point, Wall>) -> Bool
 // The place and its twins, in reading order.
 pub fn Symmetry.set_of(self, at: Point) -> List<Point> {
   claim every other: Point { result.has(other) == share_set(self, at, other) }
+  claim comes_first(self, result[0])
 
   var set: List<Point> = match self {
     :off => [at]
@@ -184,17 +185,54 @@ pub fn Symmetry.set_wall(self, edit field: Field, at: Point, wall: Wall?) {
 // Each set takes after its first place: squares first, and then walls wherever they can stand.
 pub fn Symmetry.copied(self, field: Field) -> Field {
   claim is_symmetric(self, result)
+  claim every at: Point {
+    if comes_first(self, at) {
+      has_paint(result.squares, at) == has_paint(field.squares, at)
+        and result.walls.get(at)
+          == if is_between(result.squares, at) { field.walls.get(at) } else { none }
+    }
+  }
 
   var whole = Field.new()
   for square in field.squares {
+    invariant is_symmetric(self, whole) and whole.walls.is_empty()
+    invariant every other: Square {
+      if comes_first(self, other.center()) {
+        whole.squares.has(other) == (field.squares.has(other) and not _rest.has(other))
+      }
+    }
+
     if @is_first(square.center()) { @set_paint(edit whole, square, true) }
   }
 
+  spec squares = whole.squares
   for at, wall in field.walls {
+    invariant is_symmetric(self, whole) and identical(whole.squares, squares)
+    invariant every place: Point {
+      if comes_first(self, place) {
+        whole.walls.get(place)
+          == if is_between(squares, place) and not _rest.has(place) {
+            field.walls.get(place)
+          } else {
+            none
+          }
+      }
+    }
+
     if @is_first(at) { @set_wall(edit whole, at, wall) }
   }
 
   whole
 }
 
-fn Symmetry.is_first(self, at: Point) -> Bool { @set_of(at)[0] == at }
+spec fn comes_first(symmetry: Symmetry, at: Point) -> Bool {
+  every twin: Point {
+    if share_set(symmetry, at, twin) { at.y < twin.y or (at.y == twin.y and at.x <= twin.x) }
+  }
+}
+
+fn Symmetry.is_first(self, at: Point) -> Bool {
+  claim result == comes_first(self, at)
+
+  @set_of(at)[0] == at
+}
