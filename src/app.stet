@@ -121,7 +121,7 @@ fn App.apply_brush(edit self) {
 
   var changed = copy @field()
   @symmetry().set_paint(edit changed, square, is_painting)
-  prove changed.is_painted(wrong) == is_painting
+  prove wrong.square() is some(twin) and changed.squares.has(twin) != @field().squares.has(twin)
   @commit(@design.changed_to(Weave.of(changed)))
 }
 
@@ -244,6 +244,9 @@ fn App.restore(edit self, patch: Patch) -> Patch {
 
 // Makes a change that can be undone as one step.
 fn App.commit(edit self, take changed: Design) {
+  proved require changed.woven.field != @field()
+  claim identical(@design.value, old changed) and is_one_step(old self, self)
+
   @past.push(Patch.between(changed.woven.field, @field()))
   @undone.clear()
   @display(changed)
