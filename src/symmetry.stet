@@ -139,7 +139,11 @@ pub fn Symmetry.set_paint(self, edit field: Field, square: Square, is_painted: B
 
     invariant every at: Point {
       field.walls.get(at)
-        == if is_between(field.squares, at) { (old field).walls.get(at) } else { none }
+        == if is_painted or is_between(field.squares, at) {
+          (old field).walls.get(at)
+        } else {
+          none
+        }
     }
 
     twin = center.square() else panic("nothing can change past the end of the sheet")
@@ -166,7 +170,6 @@ pub fn Symmetry.set_wall(self, edit field: Field, at: Point, wall: Wall?) {
 
   set = @set_of(at)
   for index, twin in set {
-    invariant identical(field.squares, (old field).squares)
     invariant every place: Point {
       field.walls.get(place)
         == if set[..index].has(place) and is_between(field.squares, place) {
@@ -205,13 +208,11 @@ pub fn Symmetry.copied(self, field: Field) -> Field {
     if @is_first(square.center()) { @set_paint(edit whole, square, true) }
   }
 
-  spec squares = whole.squares
   for at, wall in field.walls {
-    invariant is_symmetric(self, whole) and identical(whole.squares, squares)
     invariant every place: Point {
       if comes_first(self, place) {
         whole.walls.get(place)
-          == if is_between(squares, place) and not _rest.has(place) {
+          == if is_between(whole.squares, place) and not _rest.has(place) {
             field.walls.get(place)
           } else {
             none

@@ -78,7 +78,7 @@ fn follow(field: Field, start: Step) -> List<Step> {
   loop {
     // Each step uses up one of the painted stitches, so this can't go on forever.
     invariant every step in route { field.has_ribbon(step) }
-    invariant has_no_repeats(route)
+    invariant has_no_repeats(route)  // so no stitch is used up twice
     decreases stitches.size - route.size
 
     proof pigeonhole(route, step => step.stitch, stitches)

@@ -124,6 +124,8 @@ proof fn the_two_join(splice: Splice) {
   keeps_label(splice.after, splice.a)
   prove onward != splice.before.field.next(splice.a)
   arrives_by_either(splice, onward.reversed())
+
+  // Each of the two loops that meet here ends up whole in the joined one.
   old_loop_stays_whole(splice, onward.stitch)
   old_loop_stays_whole(splice, splice.b.stitch)
 }
