@@ -26,16 +26,33 @@ A new design starts as a border of four loops, which fits a terminal of 80 by 24
 | `p`, `x` | Paint, or cut out, each square that you move to. The same key or Esc stops |
 | Tab, Shift-Tab | Go to the next or the previous `<>` |
 | Enter | Take the joining move under the cursor, or else go to the nearest one |
-| `u`, `r` | Undo, redo |
+| `t` | Step through the symmetries: off, mirror, four-way and half turn |
+| `c` | Make the whole design symmetric |
+| `u`, `r` | Undo or redo all that one key changed |
 | `z` | Zoom out or in |
-| `m` | Hide or show the walls and hints |
+| `m` | Hide or show the walls, hints and marks |
 | `s`, `q`, `?` | Save, quit, help |
+
+### Symmetric frames
+
+With symmetry on, you design one part and the rest follows. Mirror matches left and right, four-way matches top and bottom too, and half turn looks the same upside down. The middle is that of the paint when you turn symmetry on, and stays there until it's off again.
+
+The symmetry carries each place to its *twins*, and together they are a *set*. Space and the brushes change the whole set. A set is *odd* if its places differ in paint or wall, and the title counts those. `c` makes each set take after its first place in reading order.
+
+Many frames can't be both symmetric and one strand, so Enter changes just the place under the cursor. It then goes to a twin that differs and has a `<>`, if there is one.
+
+              ┏
+    (██)       ██
+                 ┛
+    a twin    a place of an odd set
+
+### The files
 
 Saving writes three files in the design's folder:
 
 - `knot-drawing.txt` is the knot in block characters, as above. Saving replaces anything that you've typed into it.
-- `knot-guide.txt` is the guide for inking. It has a lettered grid to pencil in, and each loop's route, as in `turn B1  over C2  under D3`.
-- `knot-plan.txt` has the squares and walls, and is opened the next time.
+- `knot-guide.txt` is the guide for inking. It has a lettered grid to pencil in, and each loop's route, as in `turn B1  over C2  under D3`. With symmetry on, it names that and lists the odd sets.
+- `knot-plan.txt` has the squares and walls, and is opened the next time. With symmetry on, its second line is like `Symmetry: mirror about line 7, column 9`, which gives the middle as a place in that file.
 
 Other plans may appear beside them: `knot-unsaved.txt` if the program is stopped with unsaved changes, and `knot-replaced.txt` if a save finds a plan that was saved from another window. Further ones are numbered. To open one, rename it to `knot-plan.txt`, which takes the place of the saved plan, and then start the program and save.
 
@@ -49,11 +66,14 @@ For any painted area and any walls:
 - Every suggested move can be taken, changes just its own junction, and lowers the count by exactly one (src/joins.stet and src/design.stet).
 - Wherever one move would lower the count, there's a suggestion. When none is left, squares that share a side are all in one strand (src/proofs/hints.stet).
 - Painting adds just that square. Cutting removes just that square and the walls on its sides. Every wall stands between two painted squares (src/field.stet).
+- With symmetry on, a design with no odd set still has none after any Space or brush stroke, and no design has one after `c`. The count of odd sets is zero just when there are none (src/app.stet, src/design.stet and src/symmetry.stet).
+- Space, a brush, Enter or `c` adds one step to the history if it changes anything, and none if it doesn't. Undoing that step gives back exactly the squares and walls that were there. `t` changes neither, and adds no step (src/app.stet and src/patch.stet).
 
-Four more proofs cover part of a job:
+Five more proofs cover part of a job:
 
 - No two loops have the same ink, which is a color's number. While the terminal has colors enough for the loops, every ink is within its range (src/inks.stet and src/design.stet). That the terminal gets a different color for each ink is only tested, with 16 colors, 256 and full color. With many loops, some are too close to tell apart by eye.
-- A save that reports success has written all three files from the current knot, and one that fails leaves the changes unsaved (src/storage.stet and src/saving.stet). The files' names and what they say are only tested.
+- Painting, cutting or setting a wall reaches just that place and its twins, apart from walls that lose a square or can't stand. A symmetric copy takes after the first place of each set (src/symmetry.stet). That each key asks for the right one of these is only tested.
+- A save that reports success has written all three files from the current knot and symmetry, and one that fails leaves the changes unsaved (src/storage.stet and src/saving.stet). The files' names and what they say are only tested.
 - Only a save replaces a file, and only its own three, so a plan that's set aside is never overwritten (src/main.stet and src/storage.stet). Setting one aside when it's needed is only tested.
 - `q` quits with unsaved changes only after a save that worked, or after `n` (src/saving.stet). Noticing that there are changes is only tested.
 
@@ -64,9 +84,10 @@ The proofs don't cover how the weave is shown. These are tested, mostly on gener
 - The drawing has a gap just where a ribbon passes under, and no ink in a square that's cut out.
 - The guide's routes, its chart and the drawing agree with each other and with the walls at every junction, on cards up to 360 squares wide.
 - The screen shows each ribbon in its loop's color, near and far, and every wall and `<>` that's in view. From afar, a character that two loops share has the color of the one with more dots.
-- A saved plan opens with the same squares and walls. A crash or a failing disk leaves each file whole, and the next start says if they don't match.
+- Which sets are odd, how many there are, their marks and the twins' on the screen, and their list in the guide.
+- A saved plan opens with the same squares, walls, symmetry and middle. A crash or a failing disk leaves each file whole, and the next start says if they don't match.
 - Sittings that share a folder lose none of each other's saves, and leave the three files of one knot.
-- Painting, cutting, walls, undo, redo and what counts as unsaved agree with a plain model. The history stays small on a large panel.
+- Painting, cutting, walls, choosing a symmetry, copying, undo, redo and what counts as unsaved agree with a plain model. So does the twin that Enter goes to. The history stays small on a large panel.
 - The keys, and that unsaved changes outlive Ctrl-C, even if it's held down, a signal and a closed terminal.
 - A panel of 10,000 squares in the built program.
 
