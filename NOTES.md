@@ -1,7 +1,7 @@
 # Notes
 
 ## Open questions
-- Where no wall can stand, Space does nothing at the cursor. Should it still take away a wall from a twin, to make the two the same? Here it doesn't.
+- If `w` or `d` was pressed with symmetry off, and symmetry is turned on before it's undone or redone, should the middle move with the design? Here it stays, since that key never moved it (rule 9), so sets may turn odd. Stepping `t` around finds the middle again.
 
 ## Rules that must always hold
 1. Along every ribbon, crossings alternate strictly between over and under.
@@ -11,8 +11,9 @@
 5. Taking a suggested joining move always lowers the count by exactly one.
 6. What's saved is the knot that I see, and it opens again as I left it.
 7. Work that's been saved or rescued is replaced only by a save from a sitting that has seen it.
-8. With symmetry on, a design with no odd set still has none after any Space or brush stroke, and no design has one after `c`.
+8. With symmetry on, a design with no odd set still has none after any Space, brush stroke, `w` or `d`, and no design has one after `c`.
 9. One undo takes back all that one key changed, and nothing else.
+10. `w` and `d` lose none of my squares or walls.
 
 ## Other rules
 - A wall can stand only between two painted squares, and goes when either is cut out. The edge of the paint turns the ribbon as a wall does.
@@ -22,11 +23,15 @@
 - After a change, the longest loops keep colors that they had. Colors aren't saved, and the guide numbers the loops in reading order.
 - Colors repeat only while there are more loops than the terminal has colors for: 12 with 16 colors, 186 with 256, and 512,000 with full color. Without color, gaps still show over and under.
 - All that one key changes is one step to undo, and a key that changes nothing adds none. Undo and redo restore the whole step, whatever the symmetry is by then. Choosing a symmetry isn't a step.
-- On leaving off, the symmetry's middle is that of the smallest rectangle around the paint, and it stays there until symmetry is off again, even if all the paint is cut out. With nothing painted, `t` leaves it off and says why.
+- On leaving off, the symmetry's middle is that of the smallest rectangle around the paint, and it stays there until symmetry is off again, even if all the paint is cut out. Only `w` and `d` move it, and undoing or redoing them. With nothing painted, `t` leaves it off and says why.
 - A place on a mirror line has fewer twins, or none. Upright walls stay upright and level ones level. Over and under aren't mirrored.
-- Space makes the cursor's twins the same as the cursor, whatever they held. A brush acts on a square's twins even if that square needed no change. A twin that can't hold a wall is skipped, and counts as having none.
+- Space makes the cursor's twins the same as the cursor, whatever they held. A brush acts on a square's twins even if that square needed no change. A twin that can't hold a wall is skipped, and counts as having none. Where no wall can stand, Space does nothing, to twins either.
 - `c` makes each set take after its first place in reading order: squares first, then walls wherever they can stand. With symmetry off, it changes nothing and says why.
 - Enter changes the cursor's place alone. The cursor then goes to the first twin, in reading order, that has a `<>` and differs from that place, if there is one.
+- `w` repeats the column of the cursor's square, with its paint and the walls between its own squares, just right of it. No wall stands between the two, and all that was further right moves over, with the walls on the old column's right side. `d` does the same for a row, downward. A cursor between squares belongs to the one below it or on its right, as for a brush.
+- If the cursor's column has no paint, `w` changes nothing and says why, even if a twin's has some. So does `d` for a row. Otherwise each other column or row that holds a twin of that square is repeated too, painted or not, and the middle moves half a square right or down for each one added.
+- After `w` or `d`, the cursor is at the same place on the old square. A brush stays down, and paints or cuts nothing.
+- Undoing or redoing `w` or `d` moves the middle by as much as that key did, in whichever symmetry is on by then. The cursor keeps its place in the pattern, and goes from a copy that's taken away to the old square.
 - Zoomed out, walls, hints and the marks of twins and odd sets aren't drawn, but every key still works. The title always names the symmetry, and counts the odd sets while it's on.
 - The symmetry and its middle are kept with the plan, rescues included, and changing them is an unsaved change. A plan that names none opens with symmetry off, and while it's off no file mentions it.
 - The guide lists each odd set by those of its places that are on its grid, painted or not.
