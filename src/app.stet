@@ -6,6 +6,7 @@ import ./flow { Flow }
 import ./grid { Point }
 import ./patch { Patch, leads }
 import ./plan { Plan }
+import ./stretch { Axis, Stretch }
 import ./symmetry { Symmetry, is_symmetric }
 import ./weave { Weave }
 
@@ -26,9 +27,12 @@ pub type App {
   // What was last opened or saved, or none if a failed save has left the plan in doubt.
   pub readonly saved: Frozen<Plan>?,
   // The last of these undoes the latest step, and the last of `undone` redoes the latest undo.
-  past: List<Patch> = [],
-  undone: List<Patch> = [],
+  past: List<Revision> = [],
+  undone: List<Revision> = [],
 }
+
+// A stretch may move every wall, so as a patch it could be as large as the field.
+type Revision = patch(Patch) | stretch(Stretch)
 
 pub type Brush = painting | cutting
 
@@ -84,7 +88,8 @@ spec fn is_one_step(before: App, after: App) -> Bool {
   } else {
     after.past.last() is some(step)
       and identical(after.past, before.past + [step])
-      and leads(step, after.field(), before.field())
+      and step is :patch(patch)
+      and leads(patch, after.field(), before.field())
   }
 }
 
@@ -188,6 +193,19 @@ pub fn App.make_symmetric(edit self) {
   @commit(@design.changed_to(Weave.of(@symmetry().copied(@field()))))
 }
 
+// Repeats the column or row of the cursor's square, and those of its twins.
+pub fn App.repeat_line(edit self, axis: Axis) {
+  square = @cursor.square() else return
+  if not axis.has_paint_in_line(@field(), square) {
+    @notice = "There's nothing to repeat, since this {axis.line_name} has no paint."
+    return
+  }
+
+  back = @revise(:stretch(Stretch(axis, square, @symmetry())))
+  @past.push(back)
+  @undone.clear()
+}
+
 // Takes the joining move under the cursor, and leaves its twins as they are. If there's none, it
 // only moves to the nearest, so that the user sees a move before it's made.
 pub fn App.join(edit self) {
@@ -219,27 +237,36 @@ pub fn App.visit_hint(edit self, offset: Int) {
 pub fn App.undo(edit self) {
   claim if (old @past).last() is some(step) {
     identical(old @past, @past + [step]) and every before: Field {
-      if leads(step, (old self).field(), before) { @field() == before }
+      if step is :patch(patch) and leads(patch, (old self).field(), before) { @field() == before }
     }
   }
 
   earlier = @past.pop() else return
-  later = @restore(earlier)
+  later = @revise(earlier)
   @undone.push(later)
 }
 
 pub fn App.redo(edit self) {
   later = @undone.pop() else return
-  earlier = @restore(later)
+  earlier = @revise(later)
   @past.push(earlier)
 }
 
-// Returns the patch that leads back again.
-fn App.restore(edit self, patch: Patch) -> Patch {
-  changed = patch.applied_to(@field())
-  back = Patch.between(changed, @field())
-  @display(@design.changed_to(Weave.of(changed)))
-  back
+// Returns the revision that leads back again.
+fn App.revise(edit self, revision: Revision) -> Revision {
+  match revision {
+    :patch(patch) => {
+      changed = patch.applied_to(@field())
+      back = Patch.between(changed, @field())
+      @display(@design.changed_to(Weave.of(changed)))
+      :patch(back)
+    }
+    :stretch(stretch) => {
+      @cursor = stretch.carried(@cursor)
+      @display(@design.stretched(stretch))
+      :stretch(stretch.reversed())
+    }
+  }
 }
 
 // Makes a change that can be undone as one step.
@@ -247,7 +274,7 @@ fn App.commit(edit self, take changed: Design) {
   proved require changed.woven.field != @field()
   claim identical(@design.value, old changed) and is_one_step(old self, self)
 
-  @past.push(Patch.between(changed.woven.field, @field()))
+  @past.push(:patch(Patch.between(changed.woven.field, @field())))
   @undone.clear()
   @display(changed)
 }

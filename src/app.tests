@@ -1,12 +1,14 @@
 import tasks
 import ./joins { suggestions }
-import ./samples { Change, field_after }
+import ./repeats { Repeat }
+import ./samples { Change, card, field_after }
 import ./twins { SampleSymmetry, Sheet, marked_sets, plain_odd_sets, plain_set, sheet_of }
 
 // The editor as README.md describes it. `sheets` is the whole history, in which undo and redo move
-// `current`.
+// `current`. `repeats` has the sheets that w or d made, by their positions.
 type Model {
   sheets: List<Sheet>,
+  repeats: Map<Int, Repeat> = Map(),
   current: Int = 0,
   saved: (Sheet, Symmetry)?,
   cursor: Point,
@@ -28,6 +30,7 @@ type Command =
   | brush(Brush)
   | step_symmetry
   | make_symmetric
+  | repeat(Axis)
   | undo
   | redo
   | save
@@ -59,6 +62,7 @@ fn Model.add_step(edit self, sheet: Sheet) {
   @current += 1
   @sheets.truncate(@current)
   @sheets.push(sheet)
+  @repeats.retain((position, _) => position < @current)
 }
 
 fn Model.put_with_twins(edit self, mark: Char) {
@@ -106,6 +110,25 @@ fn Model.make_symmetric(edit self) {
   @add_step(sheet)
 }
 
+fn Model.repeat_line(edit self, axis: Axis) {
+  center = Point { x: @cursor.x | 1, y: @cursor.y | 1 }
+  repeat = Repeat(axis is :wider, center, @symmetry)
+  if not @sheet().any((at, mark) => mark == '#' and repeat.line_of(at) == repeat.line_of(center)) {
+    return
+  }
+
+  @add_step(repeat.sheet_after(@sheet()))
+  @repeats[@current] = repeat
+  @follow_repeat(1)
+}
+
+// Moves the cursor and the middle forward or back, if w or d made the current sheet.
+fn Model.follow_repeat(edit self, sign: Int) {
+  repeat = @repeats.get(@current) else return
+  @cursor = repeat.cursor_after(@cursor, sign)
+  @symmetry = repeat.symmetry_after(@symmetry, sign)
+}
+
 fn Model.perform(edit self, command: Command) {
   match command {
     :move(side) => {
@@ -122,8 +145,15 @@ fn Model.perform(edit self, command: Command) {
     }
     :step_symmetry => @step_symmetry()
     :make_symmetric => @make_symmetric()
-    :undo => @current = max(@current - 1, 0)
-    :redo => @current = min(@current + 1, @sheets.size - 1)
+    :repeat(axis) => @repeat_line(axis)
+    :undo => if @current > 0 {
+      @follow_repeat(-1)
+      @current -= 1
+    }
+    :redo => if @current < @sheets.size - 1 {
+      @current += 1
+      @follow_repeat(1)
+    }
     :save => @saved = (@sheet(), @symmetry)
     :fail_to_save => if @saved != (@sheet(), @symmetry) { @saved = none }
   }
@@ -137,6 +167,7 @@ fn App.perform(edit self, command: Command) {
     :brush(brush) => @toggle_brush(brush)
     :step_symmetry => @step_symmetry()
     :make_symmetric => @make_symmetric()
+    :repeat(axis) => @repeat_line(axis)
     :undo => @undo()
     :redo => @redo()
     :save => @mark_saved()
@@ -187,6 +218,23 @@ test "the history of a large panel doesn't hold the whole panel for every step" 
     for _ in 0..400 { state.act() }
     for _ in 0..400 { state.undo() }
     not state.has_unsaved_changes()
+  })
+
+  expect is_restored
+}
+
+test "nor does it hold all the walls that w or d moves" {
+  set_time_limit(120s)
+  axis = each(Axis.all)
+  is_restored = tasks.isolated(limits: tasks.Limits { memory: 4 << 20 }, () => {
+    // Every square of this card is painted, and about a quarter of its junctions have walls.
+    start = if axis is :wider { card(200, 4) } else { card(4, 200) }
+    var state = App.new(start, :no_color)
+    state.cursor = Point { x: -13, y: 7 }
+    for _ in 0..100 { state.repeat_line(axis) }
+    step_count = state.past.size
+    for _ in 0..100 { state.undo() }
+    step_count == 100 and not state.has_unsaved_changes()
   })
 
   expect is_restored

@@ -4,6 +4,7 @@ import ./field { Field, is_rewalled }
 import ./grid { Point, Stitch }
 import ./inks { Ink, are_distinct, carried_over }
 import ./joins { Join, is_complete, suggestions }
+import ./stretch { Stretch }
 import ./symmetry { Symmetry, is_symmetric }
 import ./weave { Weave }
 
@@ -41,6 +42,14 @@ pub fn Design.changed_to(self, take woven: Weave) -> Design {
     symmetry: @symmetry,
     odd_sets,
   }
+}
+
+pub fn Design.stretched(self, stretch: Stretch) -> Design {
+  woven = Weave.of(stretch.applied_to(@woven.field))
+  symmetry = stretch.symmetry_after(@symmetry)
+  inks = carried_over(@woven, @inks, woven, @palette)
+  odd_sets = symmetry.odd_sets(woven.field)
+  Design { inks, hints: suggestions(woven), woven, palette: @palette, symmetry, odd_sets }
 }
 
 pub fn Design.set_symmetry(edit self, symmetry: Symmetry) {

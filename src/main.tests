@@ -4,6 +4,7 @@ import sim
 import sockets { FakeSignals }
 import system { FakeDisk, FakeEnv, FakeLog, FakeStdin, FakeStdout }
 import unix { FakeTerminal }
+import ./grid { Point }
 import ./guide
 import ./picture
 import ./weave { Weave }
@@ -118,6 +119,8 @@ const edits: List<(Text, Text)> = [
   ("lll ", "Knotwork plan\n# # #\n"),
   ("pj", "Knotwork plan\n# #\n\n. #\n"),
   ("xh", "Knotwork plan\n"),
+  ("w", "Knotwork plan\n# # #\n"),
+  ("d", "Knotwork plan\n# #\n\n# #\n"),
   ("t", "Knotwork plan\nSymmetry: mirror about line 3, column 2\n# #\n"),
   ("ttx", "Knotwork plan\nSymmetry: four-way about line 3, column 2\n. .\n"),
 ]
@@ -290,4 +293,25 @@ test "a knot that was saved before there was symmetry opens with it off, and can
   expect saved.field().walls.all((_, wall) => wall is :upright)
   expect saved.design.loop_count() == 1 and saved.design.odd_sets.is_empty()
   expect saved.symmetry() is :mirror(_) and saved.notice == ""
+}
+
+test "a frame that was made wider opens with its middle where w left it" {
+  run_as_written()
+  expect run_with("t {"l".repeat(11)}w{"h".repeat(11)} sq") == 0
+  opened = open("knot")
+  expect opened.symmetry() == :mirror(Point { x: 11, y: 5 }) and opened.design.odd_sets.is_empty()
+  expect opened.field().walls.keys().map(at => (at.x, at.y)) == [(2, 1), (4, 1), (18, 1), (20, 1)]
+  expect opened.field().walls.all((_, wall) => wall is :upright) and opened.notice == ""
+}
+
+test "with mirror, d moves the middle down too, which shows once it's four-way" {
+  run_as_written()
+  expect run_with("t llllllljjjjdsq") == 0
+  mirrored = io.read_text("knot/knot-guide.txt")
+  expect mirrored.contains("9 by 6 squares, 2 loops") and mirrored.contains("mirror, with 0 odd")
+
+  io.remove_tree("knot")
+  expect run_with("t llllllljjjjdtsq") == 0
+  text = io.read_text("knot/knot-guide.txt")
+  expect text.contains("four-way, with 1 odd set.") and text.contains("\n\n  C2 Q2 C12 Q12\n\n")
 }

@@ -16,6 +16,7 @@ const help = """
   Space         on a crossing: place, turn or remove a wall
                 in a square's middle: paint it or cut it out
   p, x          start or stop painting, or cutting, as you move
+  w, d          wider or deeper: repeat this column or row
   Tab           go to the next <>, where two loops can be joined
   Enter         join them
   t             symmetry: off, mirror, four-way or half turn
@@ -71,6 +72,8 @@ fn handle_keys(edit state: App) {
   if ui.is_pressed(:char('p')) { state.toggle_brush(:painting) }
   if ui.is_pressed(:char('x')) { state.toggle_brush(:cutting) }
   if ui.is_pressed(:escape) { state.lift_brush() }
+  if ui.is_pressed(:char('w')) { state.repeat_line(:wider) }
+  if ui.is_pressed(:char('d')) { state.repeat_line(:deeper) }
   if ui.is_pressed(:char('t')) { state.step_symmetry() }
   if ui.is_pressed(:char('c')) { state.make_symmetric() }
   if ui.is_pressed(:char('u')) { state.undo() }
