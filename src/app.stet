@@ -263,7 +263,7 @@ fn App.revise(edit self, revision: Revision) -> Revision {
     }
     :stretch(stretch) => {
       @cursor = stretch.carried(@cursor)
-      @display(@design.stretched(stretch))
+      @display(@design.stretched(stretch), stretch)
       :stretch(stretch.reversed())
     }
   }
@@ -279,7 +279,7 @@ fn App.commit(edit self, take changed: Design) {
   @display(changed)
 }
 
-fn App.display(edit self, take changed: Design) {
-  @flow = Flow.between(@design.value, changed, @cursor)
+fn App.display(edit self, take changed: Design, stretch: Stretch? = none) {
+  @flow = Flow.between(@design.value, changed, @cursor, stretch)
   @design = Frozen.of(changed)
 }

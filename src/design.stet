@@ -47,7 +47,7 @@ pub fn Design.changed_to(self, take woven: Weave) -> Design {
 pub fn Design.stretched(self, stretch: Stretch) -> Design {
   woven = Weave.of(stretch.applied_to(@woven.field))
   symmetry = stretch.symmetry_after(@symmetry)
-  inks = carried_over(@woven, @inks, woven, @palette)
+  inks = carried_over(@woven, @inks, woven, @palette, stretch)
   odd_sets = symmetry.odd_sets(woven.field)
   Design { inks, hints: suggestions(woven), woven, palette: @palette, symmetry, odd_sets }
 }

@@ -3,6 +3,7 @@
 import ./design { Design }
 import ./grid { Point, Stitch }
 import ./inks { Ink }
+import ./stretch { Stretch, stitch_before }
 
 const frame_count = 20
 
@@ -13,7 +14,12 @@ pub type Flow { stitches: Frozen<Map<Stitch, Lingering>>, frame: Int = 0 }
 
 pub fn Flow.still() -> Flow { Flow { stitches: Frozen.of(Map<Stitch, Lingering>()) } }
 
-pub fn Flow.between(before: Design, after: Design, source: Point) -> Flow {
+pub fn Flow.between(
+  before: Design,
+  after: Design,
+  source: Point,
+  stretch: Stretch? = none,
+) -> Flow {
   var stitches = Map<Stitch, Lingering>()
   for index, route in after.woven.loops {
     distances = route.map(step => step.end().distance_to(source))
@@ -23,8 +29,9 @@ pub fn Flow.between(before: Design, after: Design, source: Point) -> Flow {
     starts = List.filled_by(route.size, at => at).filter(at => distances[at] == nearest)
     (first, last) = (starts[0], starts[starts.size - 1])
     for position, step in route {
-      if not before.woven.field.has_ribbon(step) { continue }
-      ink = before.ink_of(step.stitch)
+      earlier = stitch_before(step.stitch, stretch)
+      if not before.woven.field.squares.has(earlier.square) { continue }
+      ink = before.ink_of(earlier)
       if ink == after.inks[index] { continue }
       gap = min(gap_around(route.size, position, first), gap_around(route.size, position, last))
       until = gap * 2 * frame_count / route.size

@@ -1,6 +1,7 @@
 // Gives each loop its own ink, and each ink its own color.
 import colors { ColorSupport }
 import extra/tui { Color }
+import ./stretch { Stretch, stitch_before }
 import ./weave { Weave }
 
 pub type Ink = Size
@@ -86,6 +87,7 @@ pub fn carried_over(
   old_inks: [Ink],
   after: Weave,
   palette: ColorSupport,
+  stretch: Stretch? = none,
 ) -> List<Ink> {
   require old_inks.size == before.loops.size
   claim result.size == after.loops.size and are_distinct(result, palette)
@@ -102,7 +104,9 @@ pub fn carried_over(
       i < after.loops.size and taken.has(ink) and reusable.has(ink)
     }
 
-    had = after.loops[index].filter_map(step => before.loop_of(step.stitch)).map(i => reusable[i])
+    had = after.loops[index]
+      .filter_map(step => before.loop_of(stitch_before(step.stitch, stretch)))
+      .map(i => reusable[i])
     if had.first_where(ink => not taken.has(ink)) is some(ink) {
       kept[index] = ink
       taken.add(ink)

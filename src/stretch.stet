@@ -4,7 +4,7 @@
 //       -       →         - -        squares is copied, and the one on its right side moves over.
 //     . # #             . # # #      Between it and its copy is a seam, where no wall stands.
 import ./field { Field }
-import ./grid { Point, Square }
+import ./grid { Point, Square, Stitch }
 import ./symmetry { Symmetry }
 
 // A line is a column of squares if the design gets wider, or a row if it gets deeper.
@@ -71,9 +71,7 @@ fn Stretch.targets(self, at: Point) -> List<Point> {
 pub fn Stretch.applied_to(self, from: Field) -> Field {
   var field = Field.new()
   for square in from.squares {
-    for center in @targets(square.center()) {
-      field.paint(center.square() else panic("nothing can move past the end of the sheet"))
-    }
+    for center in @targets(square.center()) { field.paint(square_around(center)) }
   }
 
   for at, wall in from.walls {
@@ -94,4 +92,14 @@ pub fn Stretch.symmetry_after(self, symmetry: Symmetry) -> Symmetry {
     :four_way(middle) => :four_way(@axis.moved(middle, distance))
     :half_turn(middle) => :half_turn(@axis.moved(middle, distance))
   }
+}
+
+// Where a stitch was before a change, which moved it only if that was a stretch.
+pub fn stitch_before(stitch: Stitch, stretch: Stretch?) -> Stitch {
+  back = stretch?.reversed() else return stitch
+  Stitch { ..stitch, square: square_around(back.carried(stitch.square.center())) }
+}
+
+fn square_around(center: Point) -> Square {
+  center.square() else panic("nothing can move past the end of the sheet")
 }

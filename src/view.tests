@@ -2,7 +2,7 @@
 import colors { ColorSupport }
 import ./design { Design }
 import ./field { Field }
-import ./grid { Point }
+import ./grid { Point, Square, Stitch }
 import ./plan
 import ./reading { cells_of }
 import ./symmetry { Symmetry }
@@ -494,4 +494,20 @@ test "undoing a w that moved no middle moves none" {
   _ = sitting.press("wtu")
   expect sitting.state.field() == app.first_field()
   expect sitting.state.symmetry() == :mirror(Point { x: 10, y: 5 })
+}
+
+test "a loop that w or d only moves keeps its color, from the first frame" {
+  (rows, key, right, down) = each(("# . #|#|#", "w", 1, 0), ("#\n\n.\n\n#\n-\n#\n-\n#", "d", 0, 1))
+  var sitting = Sitting.of(rows)
+  before = copy sitting.state.design
+  _ = sitting.press_at("B2", "")
+  for (keys, distance) in [(key, 1), ("u", 0), ("r", 1)] {
+    _ = sitting.press(keys)
+    expect not sitting.state.flow.is_running()
+    for stitch in before.woven.field.stitches()[4..] {
+      Square { column, row } = stitch.square
+      square = Square.at(column + right * distance, row + down * distance) else panic("too far")
+      expect sitting.state.design.ink_of(Stitch { ..stitch, square }) == before.ink_of(stitch)
+    }
+  }
 }
