@@ -1,5 +1,5 @@
 #!/usr/bin/env python3
-"""Opens a panel of 10,000 squares in the built program, and changes and saves it, twice."""
+"""Opens a panel of 10,000 squares in the built program, and changes and saves it, three times."""
 import fcntl
 import os
 import pathlib
@@ -47,4 +47,10 @@ assert (folder / "knot-drawing.txt").read_bytes().count(b"\n") == 4 * SIDE - 1
 run(f"{SIDE - 1} loops", b"ttcurhh sq")
 plan = (folder / "knot-plan.txt").read_text()
 assert plan.count("#") == SIDE * SIDE and plan.count("#-#") == 4 and "|" not in plan
+assert "four-way, with 0 odd sets" in (folder / "knot-guide.txt").read_text()
+
+# Each w and d adds two lines, away from the middle. The last w is undone, and its middle with it.
+run(" loops", b"wdwusq")
+plan = (folder / "knot-plan.txt").read_text()
+assert plan.count("#") == (SIDE + 2) ** 2 and f"about line {SIDE + 4}, column {SIDE + 2}\n" in plan
 assert "four-way, with 0 odd sets" in (folder / "knot-guide.txt").read_text()
