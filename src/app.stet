@@ -6,7 +6,10 @@ import ./flow { Flow }
 import ./grid { Point }
 import ./patch { Patch, leads }
 import ./plan { Plan }
-import ./stretch { Axis, Stretch }
+import ./stretch {
+  Axis, Stretch, field_grows, is_carried, is_recentered, is_stretched, loses_nothing,
+  no_set_turns_odd, nothing_is_lost, reverse_leads_back,
+}
 import ./symmetry { Symmetry, is_symmetric }
 import ./weave { Weave }
 
@@ -88,8 +91,22 @@ spec fn is_one_step(before: App, after: App) -> Bool {
   } else {
     after.past.last() is some(step)
       and identical(after.past, before.past + [step])
-      and step is :patch(patch)
-      and leads(patch, after.field(), before.field())
+      and revises(step, after.field(), before.field())
+      and recenters(step, after.symmetry(), before.symmetry())
+  }
+}
+
+spec fn revises(revision: Revision, from: Field, to: Field) -> Bool {
+  match revision {
+    :patch(patch) => leads(patch, from, to)
+    :stretch(stretch) => is_stretched(stretch, from, to)
+  }
+}
+
+spec fn recenters(revision: Revision, from: Symmetry, to: Symmetry) -> Bool {
+  match revision {
+    :patch(_) => to == from
+    :stretch(stretch) => is_recentered(stretch, from, to)
   }
 }
 
@@ -195,13 +212,36 @@ pub fn App.make_symmetric(edit self) {
 
 // Repeats the column or row of the cursor's square, and those of its twins.
 pub fn App.repeat_line(edit self, axis: Axis) {
+  claim if (old @cursor).square() is some(square)
+      and axis.has_paint_in_line((old self).field(), square) {
+    stretch = Stretch(axis, square, (old self).symmetry())
+    is_stretched(stretch, (old self).field(), @field())
+      and loses_nothing(stretch, (old self).field(), @field())
+      and is_recentered(stretch, (old self).symmetry(), @symmetry())
+      and is_carried(stretch, old @cursor, @cursor)
+  } else {
+    identical(@design, old @design) and @cursor == old @cursor
+  }
+
+  claim if is_symmetric((old self).symmetry(), (old self).field()) {
+    is_symmetric(@symmetry(), @field())
+  }
+
+  claim is_one_step(old self, self) and @brush == old @brush
+
   square = @cursor.square() else return
   if not axis.has_paint_in_line(@field(), square) {
     @notice = "There's nothing to repeat, since this {axis.line_name} has no paint."
     return
   }
 
-  back = @revise(:stretch(Stretch(axis, square, @symmetry())))
+  stretch = Stretch(axis, square, @symmetry())
+  spec before = self
+  back = @revise(:stretch(stretch))
+  proof nothing_is_lost(stretch, before.field(), @field())
+  proof reverse_leads_back(stretch, before.field(), @field())
+  proof field_grows(stretch, square, before.symmetry(), before.field(), @field())
+  proof no_set_turns_odd(stretch, square, before.symmetry(), @symmetry(), before.field(), @field())
   @past.push(back)
   @undone.clear()
 }
@@ -237,7 +277,13 @@ pub fn App.visit_hint(edit self, offset: Int) {
 pub fn App.undo(edit self) {
   claim if (old @past).last() is some(step) {
     identical(old @past, @past + [step]) and every before: Field {
-      if step is :patch(patch) and leads(patch, (old self).field(), before) { @field() == before }
+      if revises(step, (old self).field(), before) { @field() == before }
+    }
+  }
+
+  claim if (old @past).last() is some(step) {
+    every before: Symmetry {
+      if recenters(step, (old self).symmetry(), before) { @symmetry() == before }
     }
   }
 
@@ -271,7 +317,7 @@ fn App.revise(edit self, revision: Revision) -> Revision {
 
 // Makes a change that can be undone as one step.
 fn App.commit(edit self, take changed: Design) {
-  proved require changed.woven.field != @field()
+  proved require changed.woven.field != @field() and changed.symmetry == @symmetry()
   claim identical(@design.value, old changed) and is_one_step(old self, self)
 
   @past.push(:patch(Patch.between(changed.woven.field, @field())))

@@ -34,7 +34,7 @@ pub fn Symmetry.next(self, field: Field) -> Symmetry? {
 }
 
 // They're the same place, or twins.
-spec fn share_set(symmetry: Symmetry, a: Point, b: Point) -> Bool {
+pub spec fn share_set(symmetry: Symmetry, a: Point, b: Point) -> Bool {
   a == b or match symmetry {
     :off => false
     :mirror(middle) => a.x + b.x == 2 * middle.x and a.y == b.y
@@ -49,7 +49,7 @@ pub spec fn is_symmetric(symmetry: Symmetry, field: Field) -> Bool {
   has_symmetric_paint(symmetry, field.squares) and has_symmetric_walls(symmetry, field.walls)
 }
 
-spec fn has_paint(squares: Set<Square>, at: Point) -> Bool { has_center(squares, at.x, at.y) }
+pub spec fn has_paint(squares: Set<Square>, at: Point) -> Bool { has_center(squares, at.x, at.y) }
 
 spec fn has_symmetric_paint(symmetry: Symmetry, squares: Set<Square>) -> Bool {
   every a: Point, b: Point {
