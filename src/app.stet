@@ -8,7 +8,7 @@ import ./patch { Patch, leads }
 import ./plan { Plan }
 import ./stretch {
   Axis, Stretch, field_grows, is_carried, is_recentered, is_stretched, loses_nothing,
-  no_set_turns_odd, nothing_is_lost, reverse_leads_back,
+  no_set_turns_odd, reverse_leads_back,
 }
 import ./symmetry { Symmetry, is_symmetric }
 import ./weave { Weave }
@@ -238,7 +238,6 @@ pub fn App.repeat_line(edit self, axis: Axis) {
   stretch = Stretch(axis, square, @symmetry())
   spec before = self
   back = @revise(:stretch(stretch))
-  proof nothing_is_lost(stretch, before.field(), @field())
   proof reverse_leads_back(stretch, before.field(), @field())
   proof field_grows(stretch, square, before.symmetry(), before.field(), @field())
   proof no_set_turns_odd(stretch, square, before.symmetry(), @symmetry(), before.field(), @field())

@@ -7,7 +7,7 @@ part proofs/stretch
 
 import ./field { Field, Wall, has_center }
 import ./grid { Point, Square, Stitch }
-import ./symmetry { Symmetry, has_paint, is_symmetric, share_set }
+import ./symmetry { Symmetry, has_paint, is_symmetric }
 
 // A line is a column of squares if the design gets wider, or a row if it gets deeper.
 pub table Axis | line_name: Str {

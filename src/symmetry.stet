@@ -34,7 +34,7 @@ pub fn Symmetry.next(self, field: Field) -> Symmetry? {
 }
 
 // They're the same place, or twins.
-pub spec fn share_set(symmetry: Symmetry, a: Point, b: Point) -> Bool {
+spec fn share_set(symmetry: Symmetry, a: Point, b: Point) -> Bool {
   a == b or match symmetry {
     :off => false
     :mirror(middle) => a.x + b.x == 2 * middle.x and a.y == b.y

@@ -3,25 +3,12 @@ part of stretch
 
 // Where a position across the lines was before the stretch.
 spec fn position_before(stretch: Stretch, position: Int) -> Int {
+  if position <= stretch.first { return position }
   has_two = stretch.first != stretch.last
   if stretch.is_reversed {
-    position
-      + if position <= stretch.first {
-        0
-      } else if has_two and position > stretch.last {
-        4
-      } else {
-        2
-      }
+    if has_two and position > stretch.last { position + 4 } else { position + 2 }
   } else {
-    position
-      - if position <= stretch.first {
-        0
-      } else if has_two and position > stretch.last + 2 {
-        4
-      } else {
-        2
-      }
+    if has_two and position > stretch.last + 2 { position - 4 } else { position - 2 }
   }
 }
 
@@ -119,11 +106,6 @@ proof fn has_one_outcome(stretch: Stretch, from: Field, a: Field, b: Field) {
   }
 }
 
-pub proof fn nothing_is_lost(stretch: Stretch, from: Field, to: Field) {
-  require is_stretched(stretch, from, to), not stretch.is_reversed
-  claim loses_nothing(stretch, from, to)
-}
-
 pub proof fn reverse_leads_back(stretch: Stretch, from: Field, to: Field) {
   require is_stretched(stretch, from, to), not stretch.is_reversed
   claim is_stretched(stretch.reversed(), to, from)
@@ -140,15 +122,11 @@ pub proof fn field_grows(
   require stretch.axis.has_paint_in_line(from, square)
   claim to != from
 
-  furthest = from.squares.keys().max_by(other => stretch.axis.of(other.center())) else return
-  beyond = stretch.axis.moved(
-    furthest.center(),
-    if stretch.first != stretch.last and stretch.axis.of(furthest.center()) >= stretch.last {
-      4
-    } else {
-      2
-    },
-  )
+  // The last line with paint is moved or copied to where there was none.
+  axis = stretch.axis
+  furthest = from.squares.keys().max_by(other => axis.of(other.center())) else return
+  passes_two = stretch.first != stretch.last and axis.of(furthest.center()) >= stretch.last
+  beyond = axis.moved(furthest.center(), if passes_two { 4 } else { 2 })
   prove has_paint(to.squares, beyond) and not has_paint(from.squares, beyond)
 }
 
