@@ -24,6 +24,7 @@ A new design starts as a border of four loops, which fits a terminal of 80 by 24
 | Space, on a crossing | Place an upright wall, then turn it level, then take it away |
 | Space, in a square's middle | Paint the square, or cut it out |
 | `p`, `x` | Paint, or cut out, each square that you move to. The same key or Esc stops |
+| `w`, `d` | Make the design wider or deeper, by repeating the cursor's column or row |
 | Tab, Shift-Tab | Go to the next or the previous `<>` |
 | Enter | Take the joining move under the cursor, or else go to the nearest one |
 | `t` | Step through the symmetries: off, mirror, four-way and half turn |
@@ -35,7 +36,7 @@ A new design starts as a border of four loops, which fits a terminal of 80 by 24
 
 ### Symmetric frames
 
-With symmetry on, you design one part and the rest follows. Mirror matches left and right, four-way matches top and bottom too, and half turn looks the same upside down. The middle is that of the paint when you turn symmetry on, and stays there until it's off again.
+With symmetry on, you design one part and the rest follows. Mirror matches left and right, four-way matches top and bottom too, and half turn looks the same upside down. The middle is that of the paint when you turn symmetry on, and stays there until it's off again, unless `w` or `d` moves it.
 
 The symmetry carries each place to its *twins*, and together they are a *set*. Space and the brushes change the whole set. A set is *odd* if its places differ in paint or wall, and the title counts those. `c` makes each set take after its first place in reading order.
 
@@ -45,6 +46,12 @@ Many frames can't be both symmetric and one strand, so Enter changes just the pl
     (██)       ██
                  ┛
     a twin    a place of an odd set
+
+### Room for a longer name
+
+`w` repeats the cursor's column of squares, with its paint and the walls between its own squares, and moves the rest over to the right. `d` repeats its row, and moves the rest down. So in the space for the words they make that space larger, and in a side of the frame they make that side thicker. A column or row with no paint isn't repeated.
+
+With symmetry on, they also repeat the column or row of the square's twins, and the middle moves to match. One `u` takes all of that back.
 
 ### The files
 
@@ -66,8 +73,9 @@ For any painted area and any walls:
 - Every suggested move can be taken, changes just its own junction, and lowers the count by exactly one (src/joins.stet and src/design.stet).
 - Wherever one move would lower the count, there's a suggestion. When none is left, squares that share a side are all in one strand (src/proofs/hints.stet).
 - Painting adds just that square. Cutting removes just that square and the walls on its sides. Every wall stands between two painted squares (src/field.stet).
-- With symmetry on, a design with no odd set still has none after any Space or brush stroke, and no design has one after `c`. The count of odd sets is zero just when there are none (src/app.stet, src/design.stet and src/symmetry.stet).
-- Space, a brush, Enter or `c` adds one step to the history if it changes anything, and none if it doesn't. Undoing that step gives back exactly the squares and walls that were there. `t` changes neither, and adds no step (src/app.stet and src/patch.stet).
+- If the cursor's column or row has paint, `w` or `d` repeats it and that of its twins, and otherwise changes no square or wall. They lose no square or wall, add only the copies, and put no wall between a line and its copy. The cursor keeps its place in the pattern, a brush stays down, and the middle moves half a square for each line added (src/app.stet and src/stretch.stet).
+- With symmetry on, a design with no odd set still has none after any Space, brush stroke, `w` or `d`, and no design has one after `c`. The count of odd sets is zero just when there are none (src/app.stet, src/design.stet, src/symmetry.stet and src/stretch.stet).
+- Space, a brush, Enter, `c`, `w` or `d` adds one step to the history if it changes anything, and none if it doesn't. Undoing that step gives back exactly the squares and walls that were there, and the middle too unless `t` has been pressed since. `t` changes no square or wall, and adds no step (src/app.stet, src/patch.stet and src/stretch.stet).
 
 Five more proofs cover part of a job:
 
@@ -87,7 +95,8 @@ The proofs don't cover how the weave is shown. These are tested, mostly on gener
 - Which sets are odd, how many there are, their marks and the twins' on the screen, and their list in the guide.
 - A saved plan opens with the same squares, walls, symmetry and middle. A crash or a failing disk leaves each file whole, and the next start says if they don't match.
 - Sittings that share a folder lose none of each other's saves, and leave the three files of one knot.
-- Painting, cutting, walls, choosing a symmetry, copying, undo, redo and what counts as unsaved agree with a plain model. So does the twin that Enter goes to. The history stays small on a large panel.
+- Painting, cutting, walls, choosing a symmetry, copying, `w`, `d`, undo, redo and what counts as unsaved agree with a plain model. So do the twin that Enter goes to, where undo and redo leave the cursor, and where they leave the middle after `t`. The history stays small on a large panel.
+- A loop that `w` or `d` only moves keeps its color.
 - The keys, and that unsaved changes outlive Ctrl-C, even if it's held down, a signal and a closed terminal.
 - A panel of 10,000 squares in the built program.
 
