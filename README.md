@@ -72,22 +72,23 @@ For any painted area and any walls:
 - The loop count is exact. Every piece of ribbon in the painted area comes exactly once, in exactly one of the loops that are counted (src/weave.stet).
 - Every suggested move can be taken, changes just its own junction, and lowers the count by exactly one (src/joins.stet and src/design.stet).
 - Wherever one move would lower the count, there's a suggestion. When none is left, squares that share a side are all in one strand (src/proofs/hints.stet).
-- Painting adds just that square. Cutting removes just that square and the walls on its sides. Every wall stands between two painted squares (src/field.stet).
-- If the cursor's column or row has paint, `w` or `d` repeats it and that of its twins, and otherwise changes no square or wall. They lose no square or wall, add only the copies, and put no wall between a line and its copy. The cursor keeps its place in the pattern, a brush stays down, and the middle moves half a square for each line added (src/app.stet and src/stretch.stet).
+- Every wall stands between two painted squares (src/field.stet).
+- `w` and `d` lose no square or wall. If the cursor's column or row has paint, they add just a copy of it and of its twins' column or row, with no wall between a copy and its original. Otherwise they change nothing (src/app.stet and src/stretch.stet).
+- After `w` or `d`, the cursor keeps its place in the pattern, and a brush stays down. The symmetry's middle moves half a square for each column or row added (the same files).
 - With symmetry on, a design with no odd set still has none after any Space, brush stroke, `w` or `d`, and no design has one after `c`. The count of odd sets is zero just when there are none (src/app.stet, src/design.stet, src/symmetry.stet and src/stretch.stet).
-- Space, a brush, Enter, `c`, `w` or `d` adds one step to the history if it changes anything, and none if it doesn't. Undoing that step gives back exactly the squares and walls that were there, and the middle too unless `t` has been pressed since. `t` changes no square or wall, and adds no step (src/app.stet, src/patch.stet and src/stretch.stet).
+- Space, a brush, Enter, `c`, `w` or `d` adds one step to undo if it changes anything, and none if it doesn't. `t` changes no square or wall, and adds no step (src/app.stet).
 
-Five more proofs cover part of a job:
+These rules are proved in part:
 
-- No two loops have the same ink, which is a color's number. While the terminal has colors enough for the loops, every ink is within its range (src/inks.stet and src/design.stet). That the terminal gets a different color for each ink is only tested, with 16 colors, 256 and full color. With many loops, some are too close to tell apart by eye.
-- Painting, cutting or setting a wall reaches just that place and its twins, apart from walls that lose a square or can't stand. A symmetric copy takes after the first place of each set (src/symmetry.stet). That each key asks for the right one of these is only tested.
-- A save that reports success has written all three files from the current knot and symmetry, and one that fails leaves the changes unsaved (src/storage.stet and src/saving.stet). The files' names and what they say are only tested.
-- Only a save replaces a file, and only its own three, so a plan that's set aside is never overwritten (src/main.stet and src/storage.stet). Setting one aside when it's needed is only tested.
-- `q` quits with unsaved changes only after a save that worked, or after `n` (src/saving.stet). Noticing that there are changes is only tested.
+- Undo gives back exactly the squares and walls from before the step, and the middle too unless `t` has been pressed since (src/app.stet, src/patch.stet and src/stretch.stet). Redo is only tested, and so is undoing a step again after it's redone.
+- Painting, cutting or setting a wall changes just that place and its twins, and a square that's cut out takes the walls on its sides with it. Making a design symmetric copies the first place of each set (src/field.stet and src/symmetry.stet). That Space, the brushes and `c` make the right one of these changes, in the right place, is only tested.
+- Each loop has its own color number, and while the terminal has colors enough, each number is one of them (src/inks.stet and src/design.stet). That different numbers show as different colors is only tested, with 16 colors, 256 and full color. With many loops, some are too close to tell apart by eye.
+- A save that succeeds has written all three files from the current knot and symmetry, and one that fails leaves the changes unsaved. The program replaces no other file, so it never overwrites a plan that it has set aside (src/main.stet, src/storage.stet and src/saving.stet). The files' names, what they say, and setting a plan aside when it's needed are only tested.
+- `q` quits with unsaved changes only after a save that worked, or after `n` (src/saving.stet). Noticing that there are changes is only tested, and so is keeping them when the program is stopped in any other way.
 
 ## What's only tested
 
-The proofs don't cover how the weave is shown. These are tested, mostly on generated fields:
+The proofs don't cover how the weave is shown, or that each key starts the right action. These are tested, mostly on generated fields:
 
 - The drawing has a gap just where a ribbon passes under, and no ink in a square that's cut out.
 - The guide's routes, its chart and the drawing agree with each other and with the walls at every junction, on cards up to 360 squares wide.
@@ -97,7 +98,7 @@ The proofs don't cover how the weave is shown. These are tested, mostly on gener
 - Sittings that share a folder lose none of each other's saves, and leave the three files of one knot.
 - Painting, cutting, walls, choosing a symmetry, copying, `w`, `d`, undo, redo and what counts as unsaved agree with a plain model. So do the twin that Enter goes to, where undo and redo leave the cursor, and where they leave the middle after `t`. The history stays small on a large panel.
 - A loop that `w` or `d` only moves keeps its color.
-- The keys, and that unsaved changes outlive Ctrl-C, even if it's held down, a signal and a closed terminal.
+- The keys, and that unsaved changes outlive Ctrl-C, even if it's held down, a signal and a closed terminal. They can still be lost if the terminal has stalled, or a large design is behind with its keys (REVIEWS.md).
 - A panel of 10,000 squares in the built program.
 
 ## What's checked as it runs
