@@ -315,3 +315,70 @@ test "with mirror, d moves the middle down too, which shows once it's four-way" 
   text = io.read_text("knot/knot-guide.txt")
   expect text.contains("four-way, with 1 odd set.") and text.contains("\n\n  C2 Q2 C12 Q12\n\n")
 }
+
+const drawing_file: Path = "knot/knot-drawing.txt"
+const guide_file: Path = "knot/knot-guide.txt"
+
+// Saves a new design as one strand.
+fn save_strand() { expect run_with("\r\r\r\r\rsq") == 0 }
+
+fn copy_names() -> List<Text> { io.list_names("knot").filter(name => name.contains("-old")) }
+
+// Types a name into the saved drawing, and returns what that holds now.
+fn add_name(name: Str) -> Text {
+  named = "{io.read_text(drawing_file)}{name}\n"
+  io.save(drawing_file, named)
+  named
+}
+
+// Whether the screen shows this text at any time in a sitting, which quits after these keys.
+fn is_shown_after(keys: Str, text: Str) -> Bool {
+  Stdout.out.clear()
+  Stdin.after(5s, "q")
+  expect run_with(keys) == 0
+  Stdout.out.contains(text)
+}
+
+test "a save keeps a copy of a drawing with a guest's name in it, and says where" {
+  run_as_written()
+  save_strand()
+  first = add_name("Brother Anselm")
+  expect is_shown_after("s", "knot-drawing-old.txt")
+  expect io.read_text("knot/knot-drawing-old.txt") == first
+  expect not io.read_text(drawing_file).contains("Anselm")
+  expect not is_shown_after("sl s", "-old") and copy_names() == ["knot-drawing-old.txt"]
+
+  second = add_name("Sister Hild")
+  expect is_shown_after("s", "knot-drawing-old-2.txt")
+  expect io.read_text("knot/knot-drawing-old-2.txt") == second
+  expect io.read_text("knot/knot-drawing-old.txt") == first
+  expect copy_names().size == 2 and open("knot").notice == ""
+}
+
+test "a save keeps the drawing and the guide of a plan that's cut short or missing" {
+  run_as_written()
+  save_strand()
+  (drawing, inking) = (io.read(drawing_file), io.read(guide_file))
+  if each(true, false) {
+    write_plan("{io.read_text("knot/knot-plan.txt").lines()[..6].join("\n")}\n")
+  } else {
+    io.remove("knot/knot-plan.txt")
+  }
+
+  expect run_with("sq") == 0
+  expect io.read("knot/knot-drawing-old.txt") == drawing
+  expect io.read("knot/knot-guide-old.txt") == inking
+}
+
+test "a start that finds a drawing or a guide but no plan says so" {
+  Fs.write_file("knot/knot-{each("drawing", "guide")}.txt", "")
+  opened = open("knot")
+  expect opened.notice.contains("missing") and opened.field() == app.first_field()
+}
+
+test "a save on quitting names its copy once the screen has gone" {
+  run_as_written()
+  save_strand()
+  _ = add_name("Brother Anselm")
+  expect run_with("tqy") == 0 and Log.lines.any(line => line.contains("knot-drawing-old.txt"))
+}
