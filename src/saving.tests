@@ -1,8 +1,12 @@
 import io
+import sim
 import system { FakeDisk }
 import tasks
+import ./field { Field }
 import ./guide
 import ./picture
+import ./samples { Change, field_after }
+import ./twins { SampleSymmetry }
 
 with Fs, Disk, FileInfo, FileControl = FakeDisk.new()
 
@@ -20,6 +24,7 @@ test "a save from a forgotten window doesn't destroy what another has saved" {
   expect io.read_text("card/knot-plan.txt") == plan_of(forgotten)
   expect io.read_text("card/knot-replaced.txt") == plan_of(busy)
   expect forgotten.notice.contains("knot-replaced.txt")
+  expect not io.list_names("card").any(name => name.contains("-old"))
 }
 
 fn has_file_with(text: Str) -> Bool {
@@ -58,6 +63,7 @@ test "each sitting's last save is kept, whatever the others do" (deeds: List<(Wi
     seen[window] = plan_of(state)
     owed.add(seen[window])
     expect owed.all(text => has_file_with(text))
+    expect not io.list_names("card").any(name => name.contains("-old"))
   }
 }
 
@@ -85,4 +91,109 @@ test "a sitting that's alone sets nothing aside" {
     state.join()
     expect save(edit state, "card") and storage.names_set_aside("card").is_empty()
   }
+}
+
+// What a save may find in a file's place. It was written for the knot that's being saved, or for an
+// earlier one, and may have been changed since.
+type Leftover = missing | current | earlier | added_to | cut_short | not_text
+
+fn Leftover.contents(self, current: Str, earlier: Str) -> List<u8>? {
+  match self {
+    :missing => none
+    :current => copy current.bytes
+    :earlier => copy earlier.bytes
+    :added_to => concat([earlier, "Brother Anselm\n"])
+    :cut_short => copy earlier.bytes[..earlier.size / 2]
+    :not_text => concat([earlier.bytes, [0xff]])
+  }
+}
+
+const stems = ["knot-plan", "knot-drawing", "knot-guide"]
+
+// What those three files should hold.
+fn texts_for(state: App) -> [Text; 3] {
+  [
+    plan_of(state),
+    picture.drawing(state.field()),
+    guide.write(state.design.woven, state.symmetry()),
+  ]
+}
+
+// Fills the folder, and returns the drawing and the guide by their stems, unless they can be made
+// again from the plan that's there or from the current knot.
+fn leave_files(leftovers: [Leftover; 3], current: App, earlier: App) -> Map<Text, List<u8>> {
+  (current_texts, earlier_texts) = (texts_for(current), texts_for(earlier))
+  for index, stem in stems {
+    contents = leftovers[index].contents(current_texts[index], earlier_texts[index]) else continue
+    Fs.write_file("card/{stem}.txt", contents)
+  }
+
+  found_texts = texts_for(new_sitting()) catch _ { current_texts }
+  var irreplaceable = Map<Text, List<u8>>()
+  for index in 1..3 {
+    contents = Fs.files.get("card/{stems[index]}.txt") else continue
+    is_found = Fs.files.has("card/knot-plan.txt") and contents == found_texts[index].bytes
+    if not is_found and contents != current_texts[index].bytes {
+      irreplaceable[stems[index]] = contents
+    }
+  }
+
+  irreplaceable
+}
+
+test "a save copies just the drawing or guide that can't be made again, and names the copy" (
+  changes: List<Change>,
+  sample: SampleSymmetry,
+  leftovers: [Leftover; 3],
+  has_copies: Bool,
+) {
+  set_time_limit(120s)
+  var state = App.new(Field.border(3, 2, 1), :no_color)
+  earlier = App.new(field_after(changes), :no_color, sample.symmetry())
+  var expected = Map<Text, List<u8>>()
+  if has_copies {
+    for stem in stems[1..] { expected["card/{stem}-old.txt"] = copy "from before".bytes }
+    for path, contents in expected { Fs.write_file(path, contents) }
+  }
+
+  irreplaceable = leave_files(leftovers, state, earlier)
+  expect save(edit state, "card")
+  for stem in stems[1..] {
+    name = "{stem}-old{if has_copies { "-2" } else { "" }}.txt"
+    if irreplaceable.get(stem) is some(contents) { expected["card/{name}"] = contents }
+    expect state.notice.contains(name) == irreplaceable.has(stem)
+  }
+
+  expect Fs.files.filter((path, _) => path.contains("-old")) == expected
+  for index, text in texts_for(state) { expect io.read_text("card/{stems[index]}.txt") == text }
+}
+
+test "whatever fails in a save, it erases no drawing or guide that can't be made again" {
+  set_time_limit(120s)
+  opened = App.new(Field.border(2, 1, 1), :no_color)
+  leftovers: [Leftover; 3] = each([:earlier, :added_to, :added_to], [:missing, :earlier, :earlier])
+  irreplaceable = leave_files(leftovers, opened, App.new(Field.border(2, 2, 1), :no_color))
+  Disk.restart(0)
+  simulate(() => sim.with_crashes(() => {
+    var state = copy opened
+    _ = save(edit state, "card")
+  }))
+
+  Disk.restart(Sim.below(9))
+  for stem, contents in irreplaceable {
+    expect io.read("card/{stem}.txt") == contents or io.read("card/{stem}-old.txt") == contents
+  }
+}
+
+test "sittings that save at once keep one copy of a drawing with a name in it" {
+  sittings = List.filled_by(3, size => App.new(Field.border(i32(size) + 1, 1, 1), :no_color))
+  irreplaceable = leave_files([:earlier, :added_to, :earlier], sittings[0], sittings[1])
+  outcomes = simulate(only: [], () => tasks.map(sittings, sitting => {
+    var state = copy sitting
+    save(edit state, "card")
+  }))
+
+  expect outcomes.all(is_saved => is_saved)
+  expect io.list_names("card").filter(name => name.contains("-old")) == ["knot-drawing-old.txt"]
+  expect io.read("card/knot-drawing-old.txt") == irreplaceable["knot-drawing"]
 }

@@ -51,6 +51,18 @@ pub fn save(folder: Path, woven: Weave, symmetry: Symmetry, known: Plan?) -> Tex
     path == plan_file(folder) or path == drawing_file(folder) or path == guide_file(folder)
   }
 
+  // A drawing or a guide is replaced only if it's missing, can be made again, or has been copied.
+  claim before io.save(path, text, _) {
+    path == plan_file(folder)
+      or any io.read(from, _) failed io.Error { reason: :missing, .. } { from == path }
+      or any io.read(from, _) returned had {
+        from == path
+          and (had == text
+            or any load(place) returned found { place == folder and is_page_of(found, had) }
+            or any io.save_new(_, copied, _) returned _ { copied == had })
+      }
+  }
+
   plan_text = plan.write(woven.field, symmetry)
   io.make_folders(folder)
   _lock = io.lock("{folder}/", time_to_wait)
@@ -65,6 +77,12 @@ pub fn save(folder: Path, woven: Weave, symmetry: Symmetry, known: Plan?) -> Tex
   io.save(drawing_file(folder), picture.drawing(woven.field))
   io.save(guide_file(folder), guide.write(woven, symmetry))
   kept
+}
+
+spec fn is_page_of(found: Plan?, contents: [u8]) -> Bool {
+  found is some(knot)
+    and (contents == picture.drawing(knot.field).bytes
+      or contents == guide.write(Weave.of(knot.field), knot.symmetry).bytes)
 }
 
 // A plan that can't be opened counts too, since it may have just one mistake.
