@@ -14,6 +14,7 @@
 8. With symmetry on, a design with no odd set still has none after any Space, brush stroke, `w` or `d`, and no design has one after `c`.
 9. One undo takes back all that one key changed, and nothing else.
 10. `w` and `d` lose none of my squares or walls.
+11. A save never erases a drawing or guide that doesn't match the plan beside it.
 
 ## Other rules
 - A wall can stand only between two painted squares, and goes when either is cut out. The edge of the paint turns the ribbon as a wall does.
@@ -38,6 +39,9 @@
 - The program takes no words, and leaves their space blank.
 - `q` asks before it drops unsaved changes. After Ctrl-C, a signal or a closed terminal, they're written to knot-unsaved.txt, or if that's taken to knot-unsaved-2.txt, and so on. Each start mentions those files until they're renamed or removed.
 - A knot can be saved with any number of loops. The plan is written first and each file is replaced whole, so after a failed save the drawing or the guide may be older than the plan. Each start says so if either is missing or doesn't match the plan, whatever the cause. Once a save of changes has failed, the knot counts as unsaved until a save succeeds, even if they're undone.
+- Before a save replaces the drawing or the guide, it copies that file exactly, unless it's just what would be written for the plan that the save found, or for the knot being saved. A missing or unreadable plan matches nothing. The copies are numbered like rescues and never replaced. If the file can't be read or copied, it stays as it is, and the save fails and says why. The plan has been replaced by then.
+- A save's message names each copy that it made, even if it then failed. After `q` and `y`, they're named once the screen has gone. No start mentions a copy of a drawing or guide.
+- A start that finds a drawing or a guide but no plan says that the plan is missing, and opens a new design.
 - Sittings that share a folder take turns to save, and wait up to 10 seconds. The last save opens next time. If it finds a plan that its sitting didn't last open or save, it first copies that to knot-replaced.txt, numbered and mentioned like a rescue. The next save after a failed one does that for any plan that differs.
 - A plan with a wrong heading, a misplaced mark or a symmetry that can't be read is refused, with the place of the mistake and exit code 1, and is left as it is. So is one whose middle lies outside its rows and columns: a saved plan is widened with empty squares to hold its middle.
 - A plan has no closing line, so one that a bad copy has cut short can open as a smaller knot.

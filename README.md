@@ -57,9 +57,11 @@ With symmetry on, they also repeat the column or row of the square's twins, and 
 
 Saving writes three files in the design's folder:
 
-- `knot-drawing.txt` is the knot in block characters, as above. Saving replaces anything that you've typed into it.
+- `knot-drawing.txt` is the knot in block characters, as above.
 - `knot-guide.txt` is the guide for inking. It has a lettered grid to pencil in, and each loop's route, as in `turn B1  over C2  under D3`. With symmetry on, it names that and lists the odd sets.
 - `knot-plan.txt` has the squares and walls, and is opened the next time. With symmetry on, its second line is like `Symmetry: mirror about line 7, column 9`, which gives the middle as a place in that file.
+
+If you've typed into the drawing or the guide, or they don't match the plan, saving first copies them to `knot-drawing-old.txt` and `knot-guide-old.txt`. Further copies are numbered, and none is ever replaced.
 
 Other plans may appear beside them: `knot-unsaved.txt` if the program is stopped with unsaved changes, and `knot-replaced.txt` if a save finds a plan that was saved from another window. Further ones are numbered. To open one, rename it to `knot-plan.txt`, which takes the place of the saved plan, and then start the program and save.
 
@@ -84,6 +86,7 @@ These rules are proved in part:
 - Painting, cutting or setting a wall changes just that place and its twins, and a square that's cut out takes the walls on its sides with it. Making a design symmetric copies the first place of each set (src/field.stet and src/symmetry.stet). That Space, the brushes and `c` make the right one of these changes, in the right place, is only tested.
 - Each loop has its own color number, and while the terminal has colors enough, each number is one of them (src/inks.stet and src/design.stet). That different numbers show as different colors is only tested, with 16 colors, 256 and full color. With many loops, some are too close to tell apart by eye.
 - A save that succeeds has written all three files from the current knot and symmetry, and one that fails leaves the changes unsaved. The program replaces no other file, so it never overwrites a plan that it has set aside (src/main.stet, src/storage.stet and src/saving.stet). The files' names, what they say, and setting a plan aside when it's needed are only tested.
+- A save replaces a drawing or a guide only after it has read it, and found it missing, or the same as the new one, or a page of the plan that it found, or has written an exact copy to a new file (src/storage.stet). The copies' names, the message about them, and that no needless copy is made are only tested.
 - `q` quits with unsaved changes only after a save that worked, or after `n` (src/saving.stet). Noticing that there are changes is only tested, and so is keeping them when the program is stopped in any other way.
 
 ## What's only tested
@@ -95,6 +98,7 @@ The proofs don't cover how the weave is shown, or that each key starts the right
 - The screen shows each ribbon in its loop's color, near and far, and every wall and `<>` that's in view. From afar, a character that two loops share has the color of the one with more dots.
 - Which sets are odd, how many there are, their marks and the twins' on the screen, and their list in the guide.
 - A saved plan opens with the same squares, walls, symmetry and middle. A crash or a failing disk leaves each file whole, and the next start says if they don't match.
+- A crash or a failing disk loses no drawing or guide that can't be made again, and a start says if their plan is missing.
 - Sittings that share a folder lose none of each other's saves, and leave the three files of one knot.
 - Painting, cutting, walls, choosing a symmetry, copying, `w`, `d`, undo, redo and what counts as unsaved agree with a plain model. So do the twin that Enter goes to, where undo and redo leave the cursor, and where they leave the middle after `t`. The history stays small on a large panel.
 - A loop that `w` or `d` only moves keeps its color.

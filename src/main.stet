@@ -33,6 +33,10 @@ fn open(folder: Path) -> App {
     notices.push("The saved drawing or guide doesn't match this knot. s saves them again.")
   }
 
+  if loaded is none and storage.has_any_page(folder) {
+    notices.push("The plan for the saved drawing or guide is missing, so this is a new design.")
+  }
+
   names = storage.names_set_aside(folder)
   if not names.is_empty() {
     notices.push("To open other work, rename {names.join(" or ")} to knot-plan.txt and restart.")

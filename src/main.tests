@@ -4,6 +4,7 @@ import sim
 import sockets { FakeSignals }
 import system { FakeDisk, FakeEnv, FakeLog, FakeStdin, FakeStdout }
 import unix { FakeTerminal }
+import extra/tui
 import ./grid { Point }
 import ./guide
 import ./picture
@@ -196,11 +197,16 @@ fn expect_warning_unless_files_agree() {
   expect opened.notice.contains("s saves") == not do_agree
 }
 
+fn save_plan(text: Str, known: Plan?) {
+  var kept = List<storage.Kept>()
+  storage.save("knot", Weave.of(plan.parse(text).field), :off, known, edit kept)
+}
+
 test "wherever a save is cut off, the next start warns unless the three files agree" {
   earlier = plan.parse(figure_of_eight)
-  _ = storage.save("knot", Weave.of(earlier.field), :off, none)
+  save_plan(figure_of_eight, none)
   simulate(() => sim.with_crashes(() => {
-    _ = storage.save("knot", Weave.of(plan.parse(two_rings).field), :off, earlier) catch _ { none }
+    save_plan(two_rings, earlier) catch _ {}
   }))
 
   Disk.restart(Sim.below(9))
@@ -208,7 +214,7 @@ test "wherever a save is cut off, the next start warns unless the three files ag
 }
 
 test "so it does if a file is changed or removed, and it still mentions a rescue" {
-  _ = storage.save("knot", Weave.of(plan.parse(figure_of_eight).field), :off, none)
+  save_plan(figure_of_eight, none)
   _ = storage.rescue("knot", plan.parse(two_rings))
   (name, contents) = each(
     ("plan", some(two_rings)),
@@ -331,25 +337,30 @@ fn add_name(name: Str) -> Text {
   named
 }
 
-// Whether the screen shows this text at any time in a sitting, which quits after these keys.
-fn is_shown_after(keys: Str, text: Str) -> Bool {
+// What's on the screen after these keys, in a sitting that then quits.
+fn screen_after(keys: Str) -> Text {
   Stdout.out.clear()
+  Stdin.after(1s, keys)
   Stdin.after(5s, "q")
-  expect run_with(keys) == 0
-  Stdout.out.contains(text)
+  expect main() == 0
+
+  // The output is played only as far as the code that leaves the full screen.
+  var pane = tui.Pane.new(80, 24, 0)
+  _ = pane.push(Stdout.out.cut_bytes("\x1b[?1049l").0)
+  pane.frame(0).text()
 }
 
 test "a save keeps a copy of a drawing with a guest's name in it, and says where" {
   run_as_written()
   save_strand()
   first = add_name("Brother Anselm")
-  expect is_shown_after("s", "knot-drawing-old.txt")
+  expect screen_after("s").contains("knot-drawing-old.txt")
   expect io.read_text("knot/knot-drawing-old.txt") == first
   expect not io.read_text(drawing_file).contains("Anselm")
-  expect not is_shown_after("sl s", "-old") and copy_names() == ["knot-drawing-old.txt"]
+  expect not screen_after("sl s").contains("-old") and copy_names() == ["knot-drawing-old.txt"]
 
   second = add_name("Sister Hild")
-  expect is_shown_after("s", "knot-drawing-old-2.txt")
+  expect screen_after("s").contains("knot-drawing-old-2.txt")
   expect io.read_text("knot/knot-drawing-old-2.txt") == second
   expect io.read_text("knot/knot-drawing-old.txt") == first
   expect copy_names().size == 2 and open("knot").notice == ""

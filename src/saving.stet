@@ -1,7 +1,7 @@
 // The keys that save and quit, and the question in between.
 import extra/term_ui as ui
 import ./app { App }
-import ./storage
+import ./storage { Kept }
 
 pub fn handle_keys(edit state: App, folder: Path) {
   // It quits with unsaved changes only if it has just saved them, or was told not to.
@@ -23,7 +23,7 @@ fn quit_dialog(edit state: App, folder: Path) {
   ui.dialog("quit", "Save your changes?", () => {
     if ui.is_pressed(:char('y'), help: "save and quit") {
       state.is_confirming_quit = false
-      if save(edit state, folder) { ui.quit() }
+      if save(edit state, folder, is_quitting: true) { ui.quit() }
     }
 
     if ui.is_pressed(:char('n'), help: "just quit") { ui.quit() }
@@ -33,9 +33,9 @@ fn quit_dialog(edit state: App, folder: Path) {
 }
 
 // Returns whether it worked, and tells the user too.
-fn save(edit state: App, folder: Path) -> Bool {
+fn save(edit state: App, folder: Path, is_quitting: Bool = false) -> Bool {
   claim if result {
-    any storage.save(into, saved, symmetry, _) returned _ {
+    any storage.save(into, saved, symmetry, _, _) returned _ {
       into == folder and identical(saved, state.design.woven) and symmetry == state.symmetry()
     }
   }
@@ -43,17 +43,35 @@ fn save(edit state: App, folder: Path) -> Bool {
   // Changes never count as saved after a save that failed.
   claim if not result and (old state).has_unsaved_changes() { state.has_unsaved_changes() }
 
-  kept = storage.save(folder, state.design.woven, state.symmetry(), state.saved?.value) catch e {
+  var kept = List<Kept>()
+  storage.save(
+    folder,
+    state.design.woven,
+    state.symmetry(),
+    state.saved?.value,
+    edit kept,
+  ) catch e {
     state.mark_save_failed()
-    state.notice = "Couldn't save: {e}"
+    state.notice = "Couldn't save: {e}{lines_on(kept)}"
     return false
   }
 
   state.mark_saved()
-  state.notice = "Saved the drawing, the inking guide and the plan in {folder.display()}"
-  if kept is some(name) {
-    state.notice.add("\nThe plan that was there is now in {name}.")
+  state.notice =
+    "Saved the drawing, the inking guide and the plan in {folder.display()}{lines_on(kept)}"
+
+  // The screen is about to go, and no later start mentions a copy of the drawing or the guide.
+  if is_quitting {
+    for file in kept {
+      Log.line(
+        "knotwork: the {file.kind} that was there is now in {file.name}, in {folder.display()}"
+      )
+    }
   }
 
   true
+}
+
+fn lines_on(kept: [Kept]) -> Text {
+  kept.map(file => "\nThe {file.kind} that was there is now in {file.name}.").join("")
 }

@@ -197,3 +197,22 @@ test "sittings that save at once keep one copy of a drawing with a name in it" {
   expect io.list_names("card").filter(name => name.contains("-old")) == ["knot-drawing-old.txt"]
   expect io.read("card/knot-drawing-old.txt") == irreplaceable["knot-drawing"]
 }
+
+test "a file that can't be copied stays as it is, and the save says why and names any other copy" {
+  var state = App.new(Field.border(2, 1, 1), :no_color)
+  irreplaceable = leave_files([:missing, :added_to, :added_to], state, state)
+  (denied, is_drawing_kept) = each(
+    ("card/knot-drawing.txt", false),
+    ("card/knot-drawing-old.txt", false),
+    ("card/knot-guide.txt", true),
+    ("card/knot-guide-old.txt", true),
+  )
+
+  Fs.denied.push(denied)
+  expect not save(edit state, "card")
+  expect state.notice.contains(denied) and state.notice.contains("denied")
+  expect state.notice.contains("is now in knot-drawing-old.txt") == is_drawing_kept
+  drawing = if is_drawing_kept { "card/knot-drawing-old.txt" } else { "card/knot-drawing.txt" }
+  expect Fs.files[drawing] == irreplaceable["knot-drawing"]
+  expect Fs.files["card/knot-guide.txt"] == irreplaceable["knot-guide"]
+}

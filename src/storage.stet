@@ -10,6 +10,15 @@ fn plan_file(folder: Path) -> Path { "{folder}/knot-plan.txt" }
 fn drawing_file(folder: Path) -> Path { "{folder}/knot-drawing.txt" }
 fn guide_file(folder: Path) -> Path { "{folder}/knot-guide.txt" }
 
+// The files that are made from a plan, and what a copy of each is called.
+table Page | old_stem: Str {
+  drawing  | "knot-drawing-old"
+  guide    | "knot-guide-old"
+}
+
+// Where a save has copied the plan, the drawing or the guide that it found.
+pub data Kept { kind: Text, name: Text }
+
 const unsaved_stem = "knot-unsaved"
 const replaced_stem = "knot-replaced"
 
@@ -24,8 +33,9 @@ pub fn load(folder: Path) -> Plan? {
 }
 
 // `known` is the knot that this sitting last opened or saved. Any other that's there now is someone
-// else's work, so its plan is set aside first, and this returns the name of that file.
-pub fn save(folder: Path, woven: Weave, symmetry: Symmetry, known: Plan?) -> Text? {
+// else's work, so its plan is set aside first. Each copy is added to `kept`, even if the save
+// fails.
+pub fn save(folder: Path, woven: Weave, symmetry: Symmetry, known: Plan?, edit kept: List<Kept>) {
   // A save that succeeds has written all three files for this knot, to outlast a power cut.
   claim if succeeds {
     any io.save(path, text, durable) returned _ {
@@ -66,17 +76,35 @@ pub fn save(folder: Path, woven: Weave, symmetry: Symmetry, known: Plan?) -> Tex
   plan_text = plan.write(woven.field, symmetry)
   io.make_folders(folder)
   _lock = io.lock("{folder}/", time_to_wait)
-  kept: Text? = if has_other_plan(folder, plan_text, known) {
-    set_aside(folder, replaced_stem, io.read(plan_file(folder)))
-  } else {
-    none
+  if has_other_plan(folder, plan_text, known) {
+    name = set_aside(folder, replaced_stem, io.read(plan_file(folder)))
+    kept.push(Kept { kind: "plan", name })
   }
+
+  found = load(folder) catch _ { none }
 
   // The plan goes first, since the other two can be made again from it.
   io.save(plan_file(folder), plan_text)
-  io.save(drawing_file(folder), picture.drawing(woven.field))
-  io.save(guide_file(folder), guide.write(woven, symmetry))
-  kept
+  replace_page(folder, :drawing, picture.drawing(woven.field), found, edit kept)
+  replace_page(folder, :guide, guide.write(woven, symmetry), found, edit kept)
+}
+
+// What's there is copied first, unless it's this text already or was written for the plan `found`.
+fn replace_page(folder: Path, page: Page, text: Str, found: Plan?, edit kept: List<Kept>) {
+  file = if page is :drawing { drawing_file(folder) } else { guide_file(folder) }
+  had = io.read(file) catch io.Error { reason: :missing, .. } { return io.save(file, text) }
+  if had != text.bytes and not (found is some(knot) and had == page.text_for(knot).bytes) {
+    kept.push(Kept { kind: page.name, name: set_aside(folder, page.old_stem, had) })
+  }
+
+  io.save(file, text)
+}
+
+fn Page.text_for(self, knot: Plan) -> Text {
+  match self {
+    :drawing => picture.drawing(knot.field)
+    :guide => guide.write(Weave.of(knot.field), knot.symmetry)
+  }
 }
 
 spec fn is_page_of(found: Plan?, contents: [u8]) -> Bool {
@@ -96,6 +124,10 @@ fn has_other_plan(folder: Path, current: Str, known: Plan?) -> Bool {
 pub fn has_pages_for(folder: Path, woven: Weave, symmetry: Symmetry) -> Bool {
   is_holding(drawing_file(folder), picture.drawing(woven.field))
     and is_holding(guide_file(folder), guide.write(woven, symmetry))
+}
+
+pub fn has_any_page(folder: Path) -> Bool {
+  io.exists(drawing_file(folder)) or io.exists(guide_file(folder))
 }
 
 // A file that can't be read is no use for inking either.

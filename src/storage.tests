@@ -7,11 +7,18 @@ with Fs, Disk, FileInfo, FileControl = FakeDisk.new()
 
 fn plain(field: Field) -> Plan { Plan { field, symmetry: :off } }
 
+// Returns the names of the copies that the save made.
+fn save_card(field: Field, known: Plan?) -> List<Text> {
+  var kept = List<Kept>()
+  save("card", Weave.of(field), :off, known, edit kept)
+  kept.map(file => file.name)
+}
+
 test "whatever fails in a save, the old design or the new one opens" {
   (earlier, later) = (Field.border(2, 2, 1), Field.border(3, 3, 1))
-  _ = save("card", Weave.of(earlier), :off, none)
+  _ = save_card(earlier, none)
   simulate(() => sim.with_crashes(() => {
-    _ = save("card", Weave.of(later), :off, plain(earlier)) catch _ { none }
+    _ = save_card(later, plain(earlier)) catch _ { [] }
   }))
 
   Disk.restart(Sim.below(9))
@@ -35,9 +42,9 @@ fn names_saved_for(field: Field) -> List<Text> {
 
 test "a save that succeeds has replaced all three files, and one that fails tears none" {
   (earlier, later) = (Field.border(2, 2, 1), Field.border(3, 3, 1))
-  _ = save("card", Weave.of(earlier), :off, none)
+  _ = save_card(earlier, none)
   has_succeeded = simulate(() => sim.with_crashes(() => {
-    _ = save("card", Weave.of(later), :off, plain(earlier)) catch _ { return false }
+    _ = save_card(later, plain(earlier)) catch _ { return false }
     true
   }))
 
@@ -50,7 +57,7 @@ test "a save that succeeds has replaced all three files, and one that fails tear
 
 test "a save fails if any one file can't be written" {
   io.make_folders("card/knot-{each("plan", "drawing", "guide")}.txt")
-  expect save("card", Weave.of(Field.border(2, 2, 1)), :off, none) fails io.Error { .. }
+  expect save_card(Field.border(2, 2, 1), none) fails io.Error { .. }
 }
 
 test "a plan that can't be read isn't taken for a missing one" {
@@ -61,18 +68,15 @@ test "a plan that can't be read isn't taken for a missing one" {
 
 test "two sittings that save at once tear no file" {
   fields = [Field.border(2, 2, 1), Field.border(3, 3, 1)]
-  _ = simulate(
-    only: [],
-    () => tasks.map(fields, field => save("card", Weave.of(field), :off, none)),
-  )
+  _ = simulate(only: [], () => tasks.map(fields, field => save_card(field, none)))
   expect fields.sum(field => names_saved_for(field).size) == 3
 }
 
 test "whatever fails in a save, another sitting's plan is still there" {
   (theirs, mine) = (Field.border(2, 2, 1), Field.border(3, 3, 1))
-  _ = save("card", Weave.of(theirs), :off, none)
+  _ = save_card(theirs, none)
   simulate(() => sim.with_crashes(() => {
-    _ = save("card", Weave.of(mine), :off, plain(Field.new())) catch _ { none }
+    _ = save_card(mine, plain(Field.new())) catch _ { [] }
   }))
 
   Disk.restart(Sim.below(9))
@@ -84,7 +88,7 @@ test "a plan that was damaged during the sitting is set aside as it is" {
   field = Field.border(2, 2, 1)
   damaged: List<u8> = each(copy "Knotwork plan\n#?#\n".bytes, [0xff])
   Fs.write_file("card/knot-plan.txt", damaged)
-  expect save("card", Weave.of(field), :off, plain(field)) == "knot-replaced.txt"
+  expect save_card(field, plain(field)) == ["knot-replaced.txt"]
   expect io.read("card/knot-replaced.txt") == damaged
   expect names_set_aside("card") == ["knot-replaced.txt"]
 }
@@ -93,13 +97,12 @@ test "nothing is set aside for the plan that was opened or is being saved, howev
   Fs.write_file("card/knot-plan.txt", "Knotwork plan\r\n. # #  \r\n\r\n")
   (pair, other) = (Field.border(2, 1, 1), Field.border(3, 3, 1))
   (current, known) = each((other, pair), (pair, other))
-  expect save("card", Weave.of(current), :off, plain(known)) is none
-    and names_set_aside("card").is_empty()
+  expect save_card(current, plain(known)).is_empty() and names_set_aside("card").is_empty()
 }
 
 test "a save gives up if another never finishes, and changes nothing" {
   io.make_folders("card")
   _lock = io.lock("card/")
-  expect save("card", Weave.of(Field.new()), :off, none) fails io.Error { reason: :busy, .. }
+  expect save_card(Field.new(), none) fails io.Error { reason: :busy, .. }
   expect io.list_names("card").is_empty()
 }
