@@ -4,24 +4,24 @@ import signal
 
 from sitting import Sitting, panel, plan_text
 
-SIDE = 400
 
-
-def walled(columns=SIDE):
-    lines = panel(columns, SIDE)
-    lines[0][1] = "|"
+def walled(columns, rows, wall_count=1):
+    """A panel with upright walls from C2 downward."""
+    lines = panel(columns, rows)
+    for row in range(wall_count):
+        lines[2 * row][1] = "|"
     return lines
 
 
-def cut(count):
+def cut(side, count):
     """The panel with its wall, and this many squares cut out from D6 to the right."""
-    lines = walled()
+    lines = walled(side, side)
     lines[4][2:2 + 2 * count:2] = "." * count
     return lines
 
 
-def with_wall_shown():
-    sitting = Sitting(plan_text(panel(SIDE, SIDE)))
+def with_wall_shown(side):
+    sitting = Sitting(plan_text(panel(side, side)))
     sitting.press(" ")
     sitting.wait_for("Space turns this wall")
     return sitting
@@ -29,12 +29,30 @@ def with_wall_shown():
 
 signal.alarm(240)
 for way in [None, signal.SIGTERM]:
-    sitting = with_wall_shown()
+    sitting = with_wall_shown(400)
     sitting.press("jjjjx")
     for _ in range(60):
         sitting.press("l")
         sitting.watch(2 / 60)
 
     sitting.stop(way)
-    shown_count = sitting.screen()[9].count("··")
-    assert sitting.rescued() in (plan_text(cut(count)) for count in range(shown_count, 62)), way
+    counts = range(sitting.screen()[9].count("··"), 62)
+    assert sitting.rescued() in (plan_text(cut(400, count)) for count in counts), way
+
+# Whichever keys are waiting, and however it's stopped, the rescue is the design after some of them.
+# Each of these would keep the program busy for much longer than it has to stop.
+SIDE = 200
+WAITING = {
+    "w" * 3000: lambda count: walled(SIDE + count, SIDE),
+    "d" * 3000 + "\x03": lambda count: walled(SIDE, SIDE + count, 1 + count),
+    "jjjjx" + "ur" * 1500: lambda count: cut(SIDE, min(count, 1)),
+    "\t" * 3000 + "qn": lambda count: walled(SIDE, SIDE),
+}
+
+for keys, design_after in WAITING.items():
+    for way in [None, signal.SIGTERM, signal.SIGHUP, signal.SIGINT]:
+        sitting = with_wall_shown(SIDE)
+        sitting.press(keys)
+        sitting.watch(0.3)
+        sitting.stop(way)
+        assert sitting.rescued() in (plan_text(design_after(n)) for n in range(100)), (keys[0], way)
