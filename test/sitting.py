@@ -69,6 +69,13 @@ class Sitting:
         elif command == "K":
             self.cells = {at: cell for at, cell in self.cells.items() if at[0] != self.row}
 
+    def stall(self):
+        """From now on the terminal takes not a byte, as if its buffer were full."""
+        # With TIOCGPTPEER, Linux opens the program's side of the terminal.
+        other_side = fcntl.ioctl(self.terminal, 0x5441, os.O_RDWR | os.O_NOCTTY)
+        termios.tcflow(other_side, termios.TCOOFF)
+        os.close(other_side)
+
     def stop(self, way):
         """Sends a signal, or for None closes the terminal."""
         if way is None:
