@@ -15,6 +15,7 @@
 9. One undo takes back all that one key changed, and nothing else.
 10. `w` and `d` lose none of my squares or walls.
 11. A save never erases a drawing or guide that doesn't match the plan beside it.
+12. A change that I've seen on the screen outlives a signal or a closed terminal, if the folder can be written.
 
 ## Other rules
 - A wall can stand only between two painted squares, and goes when either is cut out. The edge of the paint turns the ribbon as a wall does.
@@ -38,6 +39,8 @@
 - The guide lists each odd set by those of its places that are on its grid, painted or not.
 - The program takes no words, and leaves their space blank.
 - `q` asks before it drops unsaved changes. After Ctrl-C, a signal or a closed terminal, they're written to knot-unsaved.txt, or if that's taken to knot-unsaved-2.txt, and so on. Each start mentions those files until they're renamed or removed.
+- A signal or a closed terminal starts the rescue at once, even if the program is busy or the terminal takes no output. Keys that are waiting are dropped, and so is one that's half done. The rescue is the design after some whole key, with at least all that the screen had shown. Ctrl-C is a key, and waits its turn.
+- SIGTERM, SIGINT and SIGQUIT stop the program with a rescue even if it was started with them ignored.
 - A knot can be saved with any number of loops. The plan is written first and each file is replaced whole, so after a failed save the drawing or the guide may be older than the plan. Each start says so if either is missing or doesn't match the plan, whatever the cause. Once a save of changes has failed, the knot counts as unsaved until a save succeeds, even if they're undone.
 - Before a save replaces the drawing or the guide, it copies that file exactly, unless it's just what would be written for the plan that the save found, or for the knot being saved. A missing or unreadable plan matches nothing. The copies are numbered like rescues and never replaced. If the file can't be read or copied, it stays as it is, and the save fails and says why. The plan has been replaced by then.
 - A save's message names each copy that it made, even if it then failed. After `q` and `y`, they're named once the screen has gone. No start mentions a copy of a drawing or guide.

@@ -65,6 +65,14 @@ If you've typed into the drawing or the guide, or they don't match the plan, sav
 
 Other plans may appear beside them: `knot-unsaved.txt` if the program is stopped with unsaved changes, and `knot-replaced.txt` if a save finds a plan that was saved from another window. Further ones are numbered. To open one, rename it to `knot-plan.txt`, which takes the place of the saved plan, and then start the program and save.
 
+### When it's stopped
+
+After a closed terminal, SIGTERM, SIGHUP, SIGINT or SIGQUIT, the rescue has all that the screen had shown, even if the program looked hung. If the terminal has stalled, the program may take another 15 seconds to end. The rescue has these limits:
+
+- It has five seconds to write the plan. That's too few if the disk has hung, or the design is many thousands of squares across in both directions.
+- It can't follow a power cut, SIGKILL or any other signal, or a SIGINT that comes while it's being written after an earlier signal. A program that's suspended starts it only once it's continued.
+- Very rarely, it can be held up for good if the program starts a write to a stalled terminal at the same instant.
+
 ## What's proved
 
 For any painted area and any walls:
@@ -102,7 +110,7 @@ The proofs don't cover how the weave is shown, or that each key starts the right
 - Sittings that share a folder lose none of each other's saves, and leave the three files of one knot.
 - Painting, cutting, walls, choosing a symmetry, copying, `w`, `d`, undo, redo and what counts as unsaved agree with a plain model. So do the twin that Enter goes to, where undo and redo leave the cursor, and where they leave the middle after `t`. The history stays small on a large panel.
 - A loop that `w` or `d` only moves keeps its color.
-- The keys, and that unsaved changes outlive Ctrl-C, even if it's held down, a signal and a closed terminal. They can still be lost if the terminal has stalled, or a large design is behind with its keys (REVIEWS.md).
+- The keys, and that unsaved changes outlive Ctrl-C, even if it's held down, a signal and a closed terminal. They outlive the last two however many keys are waiting, however long one takes, and even if the terminal has stalled.
 - A panel of 10,000 squares in the built program.
 
 ## What's checked as it runs

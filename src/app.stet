@@ -65,6 +65,9 @@ pub fn App.symmetry(self) -> Symmetry { @design.symmetry }
 
 pub fn App.plan(self) -> Plan { Plan { field: @field(), symmetry: @symmetry() } }
 
+// This is quick to make, however large the design or long its history.
+pub fn App.without_history(self) -> App { App { ..self, past: [], undone: [] } }
+
 pub fn App.has_unsaved_changes(self) -> Bool {
   not (@saved is some(saved) and saved.field == @field() and saved.symmetry == @symmetry())
 }

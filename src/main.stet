@@ -2,12 +2,16 @@
 //
 // Designs a border of interlaced ribbon on the terminal.
 import cli
+import cores
 import io
 import screen_io { ScreenIo }
+import sockets
+import tasks
 import terminal
 import extra/term_ui as ui
 import ./app { App }
 import ./plan { Plan }
+import ./rescue { Latest }
 import ./saving
 import ./storage
 import ./view
@@ -47,38 +51,50 @@ fn open(folder: Path) -> App {
 }
 
 // Takes over the terminal, runs the view until it ends, and then puts the terminal back.
-fn run_on_screen(edit state: App, folder: Path) -> ui.Ending {
-  options = ui.Options { uses_mouse: false, uses_alt: false }
-  (ending, received) = terminal.full_screen(time_to_stop, screen => with ScreenIo = screen.io() {
-    end = ui.run(edit state, options, (edit draft, edit provider) => with ui.View = edit provider {
-      view.show(edit draft)
-      saving.handle_keys(edit draft, folder)
-    })
-
-    // This can't wait until the terminal is put back, when a second Ctrl-C would kill the program.
-    if end is :interrupted { as_cleanup(() => keep_unsaved_changes(state, folder)) }
-    end
-  })
+fn run_on_screen(take start: App, folder: Path) -> ui.Ending {
+  (ending, received) = with Latest = rescue.Slot { state: start } {
+    terminal.full_screen(time_to_stop, screen => run_with_rescue(screen, folder))
+  }
 
   // If a signal stopped the program, it exits by that signal once main has returned.
   if received is some(signal) { Signals.exit_with_signal(signal) }
   ending
 }
 
-fn keep_unsaved_changes(state: App, folder: Path) {
-  if not state.has_unsaved_changes() { return }
-  name = storage.rescue(folder, state.plan()) catch e {
-    return Log.line("knotwork: your unsaved changes couldn't be kept: {e}")
+// The rescue can't wait until the terminal is put back, when a second Ctrl-C would kill it.
+fn run_with_rescue(screen: terminal.Screen, folder: Path) -> ui.Ending {
+  sockets.receive_signals([:term, :int, :hup, :quit], signals => {
+    // Core 0 is this thread, which is left to the view.
+    (_, ending) = tasks.race(
+      () => cores.each(2, core => if core == 1 { rescue.stand_by(signals, folder) }),
+      () => run_view(screen, folder),
+    )
+
+    ending
+  })
+}
+
+fn run_view(screen: terminal.Screen, folder: Path) -> ui.Ending {
+  var state = Latest.get() else return :interrupted
+  options = ui.Options { uses_mouse: false, uses_alt: false }
+  ending = with Stdout = rescue.Unbuffered {}, ScreenIo = screen.io() {
+    ui.run(edit state, options, (edit draft, edit provider) => with ui.View = edit provider {
+      // Nothing is shown until it can be rescued. Once it can't, any keys that wait are dropped.
+      if not Latest.share(draft.without_history()) { return ui.quit() }
+      view.show(edit draft)
+      saving.handle_keys(edit draft, folder)
+    })
   }
 
-  Log.line("knotwork: your unsaved changes are in {name}, in {folder.display()}")
+  // A user who quits has saved the changes, or chosen to drop them.
+  if ending is :quit and Latest.close() is not none { :quit } else { :interrupted }
 }
 
 fn main() -> u8 {
   options = cli.read<Options>("knotwork") catch e { return cli.report(e) }
   folder: Path = if options.folder is some(named) { named.path() } else { "knot" }
-  var state = open(folder) catch e { return io.report(1, "knotwork: can't open the plan: {e}") }
-  ending = run_on_screen(edit state, folder) catch e {
+  state = open(folder) catch e { return io.report(1, "knotwork: can't open the plan: {e}") }
+  ending = run_on_screen(state, folder) catch e {
     return io.report(1, "knotwork: can't use the terminal: {e}")
   }
 

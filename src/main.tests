@@ -393,3 +393,19 @@ test "a save on quitting names its copy once the screen has gone" {
   _ = add_name("Brother Anselm")
   expect run_with("tqy") == 0 and Log.lines.any(line => line.contains("knot-drawing-old.txt"))
 }
+
+test "however a signal falls among the keys, there's one rescue, with all that was shown" {
+  set_time_limit(120s)
+  Terminal.rows = 6
+  write_plan("Knotwork plan\n#\n")
+
+  // Each of these paints one more ring.
+  for index in 0..4 { Stdin.after(1s + 10ms * index, "llll ") }
+  Signals.after(1s + 10ms * each(0..5), :term)
+  _ = simulate(only: [], main)
+
+  names = storage.names_set_aside("knot")
+  rescued_count = if names.is_empty() { 1 } else { io.read_text("knot/{names[0]}").count("#") }
+  expect names.size <= 1
+  for count in rescued_count + 1..=5 { expect not Stdout.out.contains("{count} loops") }
+}
