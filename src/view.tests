@@ -511,3 +511,31 @@ test "a loop that w or d only moves keeps its color, from the first frame" {
     }
   }
 }
+
+fn Sitting.reopened(self, size: (Int, Int) = (80, 24)) -> Sitting {
+  saved = plan.parse(@state.plan().text())
+  Sitting { state: App.new(saved.field, :no_color), session: ui.Session.new(size) }
+}
+
+fn Sitting.join_all(edit self) {
+  while @state.design.loop_count() > 1 { _ = @press("\r") }
+}
+
+test "a finished frame opens on B2, with its top left corner in view" {
+  var sitting = Sitting.new()
+  _ = sitting.press_at("J6", "w".repeat(11) + "d".repeat(9))
+  sitting.join_all()
+  var opened = sitting.reopened()
+  lines = opened.press("").lines().map(line => copy line)
+  expect opened.state.cursor == Point { x: 1, y: 1 }
+  expect lines[2].starts_with(" ██████") and lines[3].starts_with(" ██[]")
+}
+
+test "the first border opens on B2 once it's one strand, and is shown whole" {
+  var sitting = Sitting.new()
+  sitting.join_all()
+  var opened = sitting.reopened()
+  lines = opened.press("").lines().map(line => copy line)
+  expect opened.state.cursor == Point { x: 1, y: 1 }
+  expect lines[2].starts_with("     ██████") and lines[20].ends_with("██████")
+}
