@@ -52,6 +52,15 @@ pub table Action | description: Str {
 pub fn first_field() -> Field { Field.border(9, 5, 2) }
 
 pub fn App.new(take start: Field, palette: ColorSupport, symmetry: Symmetry = :off) -> App {
+  // With paint but no hint, the cursor is on the first square in reading order.
+  claim if result.design.hints.is_empty() and not result.field().squares.is_empty() {
+    (any square in result.field().squares { square.center() == result.cursor })
+      and every square in result.field().squares {
+        square.center().y > result.cursor.y
+          or (square.center().y == result.cursor.y and square.center().x >= result.cursor.x)
+      }
+  }
+
   middle = start.middle() else Point { x: 1, y: 1 }
   opened = Design.new(start, palette, symmetry)
   cursor = opened.hints.first()?.at() else middle

@@ -539,3 +539,32 @@ test "the first border opens on B2 once it's one strand, and is shown whole" {
   expect opened.state.cursor == Point { x: 1, y: 1 }
   expect lines[2].starts_with("     ██████") and lines[20].ends_with("██████")
 }
+
+type Columns = Int where 6 <= it <= 100
+type Rows = Int where 8 <= it <= 30
+type Offset = i32 where -40 <= it <= 40
+
+test "a design with no <> opens on its first square, with all of that in view" (
+  first: (Offset, Offset),
+  others: List<(Offset, Offset)>,
+  size: (Columns, Rows),
+  notice: Bool,
+) {
+  // These squares share no side, so each is a ring.
+  var field = Field.new()
+  for (column, row) in others + [first] { field.paint(Square { column: 2 * column, row: 2 * row }) }
+  var sitting = Sitting { state: App.new(field, :no_color), session: ui.Session.new(size) }
+  if notice { sitting.state.notice = "One\ntwo\nsix" }
+  screen = sitting.press("")
+
+  cursor = sitting.state.cursor
+  expect cursor.is_center() and field.is_painted(cursor)
+  expect field.squares.all(square => (square.center().y, square.center().x) >= (cursor.y, cursor.x))
+
+  lines = screen.lines()
+  row = lines.find_where(line => line.contains("██[]██")) else panic("the square isn't in view")
+  column = lines[row].cut_text("██[]██").0.char_count()
+  for line in [lines[row - 1], lines[row + 1]] {
+    expect line.char_list()[column..column + 6].all(glyph => glyph == '█')
+  }
+}
