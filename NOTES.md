@@ -34,6 +34,7 @@
 - If the cursor's column has no paint, `w` changes nothing and says why, even if a twin's has some. So does `d` for a row. Otherwise each other column or row that holds a twin of that square is repeated too, painted or not, and the middle moves half a square right or down for each one added.
 - After `w` or `d`, the cursor is at the same place on the old square. A brush stays down, and paints or cuts nothing.
 - Undoing or redoing `w` or `d` moves the middle by as much as that key did, in whichever symmetry is on by then. The cursor keeps its place in the pattern, and goes from a copy that's taken away to the old square.
+- A design opens with the cursor on its first `<>`. One with paint but no `<>` opens with it in the middle of its first painted square in reading order, scrolled just enough to show all of that square.
 - Zoomed out, walls, hints and the marks of twins and odd sets aren't drawn, but every key still works. The title always names the symmetry, and counts the odd sets while it's on.
 - The symmetry and its middle are kept with the plan, rescues included, and changing them is an unsaved change. A plan that names none opens with symmetry off, and while it's off no file mentions it.
 - The guide lists each odd set by those of its places that are on its grid, painted or not.

@@ -82,6 +82,7 @@ For any painted area and any walls:
 - The loop count is exact. Every piece of ribbon in the painted area comes exactly once, in exactly one of the loops that are counted (src/weave.stet).
 - Every suggested move can be taken, changes just its own junction, and lowers the count by exactly one (src/joins.stet and src/design.stet).
 - Wherever one move would lower the count, there's a suggestion. When none is left, squares that share a side are all in one strand (src/proofs/hints.stet).
+- A design with paint but no `<>` opens with the cursor on its first square in reading order (src/app.stet). That the square is in view is only tested.
 - Every wall stands between two painted squares (src/field.stet).
 - `w` and `d` lose no square or wall. If the cursor's column or row has paint, they add just a copy of it and of its twins' column or row, with no wall between a copy and its original. Otherwise they change nothing (src/app.stet and src/stretch.stet).
 - After `w` or `d`, the cursor keeps its place in the pattern, and a brush stays down. The symmetry's middle moves half a square for each column or row added (the same files).

@@ -24,6 +24,8 @@ pub type App {
   pub is_zoomed_out: Bool = false,
   pub shows_marks: Bool = true,
   pub shows_help: Bool = false,
+  // Until the first key, all of the cursor's square is kept in view, and not just the cursor.
+  pub shows_whole_square: Bool = false,
   // A message that stays until the next key.
   pub notice: Text = "",
   pub is_confirming_quit: Bool = false,
@@ -63,9 +65,16 @@ pub fn App.new(take start: Field, palette: ColorSupport, symmetry: Symmetry = :o
 
   middle = start.middle() else Point { x: 1, y: 1 }
   opened = Design.new(start, palette, symmetry)
-  cursor = opened.hints.first()?.at() else middle
+  first_square = if opened.hints.is_empty() { start.first_square() } else { none }
+  cursor = opened.hints.first()?.at() else first_square?.center() else middle
   saved = Frozen.of(Plan { field: start, symmetry })
-  App { saved, design: Frozen.of(opened), cursor, middle }
+  App {
+    saved,
+    design: Frozen.of(opened),
+    cursor,
+    middle,
+    shows_whole_square: first_square is not none,
+  }
 }
 
 pub fn App.field(self) -> read Field { @design.woven.field }

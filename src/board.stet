@@ -30,6 +30,12 @@ pub fn Zoom.reach(self, columns: Size, rows: Size) -> (Size, Size) {
   (max(columns / 2 - 1, 0) / @point_columns, max(rows - 1, 0) / 2 / @point_rows)
 }
 
+// The same, for Points that have room for a whole square of ribbon around them. Up close, that's
+// two more columns on each side, and one more row.
+pub fn Zoom.square_reach(self, columns: Size, rows: Size) -> (Size, Size) {
+  @reach(max(columns - 4, 0), max(rows - 2, 0))
+}
+
 pub fn Board.draw_ribbon(self, edit frame: Frame) {
   (cell_width, cell_height) = (point_pixels / @zoom.point_columns, point_pixels / @zoom.point_rows)
   window = Window {

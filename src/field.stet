@@ -83,6 +83,11 @@ pub fn Field.middle(self) -> Point? {
   Point { x: (first.x + last.x) / 2, y: (first.y + last.y) / 2 }
 }
 
+// The first painted square in reading order.
+pub fn Field.first_square(self) -> Square? {
+  @squares.keys().min_by(square => (square.row, square.column))
+}
+
 pub fn Field.is_painted(self, at: Point) -> Bool {
   at.square() is some(square) and @squares.has(square)
 }

@@ -61,7 +61,7 @@ fn run_with(keys: Str) -> u8 {
 test "a knot is saved, and opens again" {
   run_as_written()
   write_plan(figure_of_eight)
-  expect run_with(each(" sq", " qy")) == 0
+  expect run_with(each("l sq", "l qy")) == 0
   expect io.read_text("knot/knot-plan.txt") == two_rings
   expect io.read_text("knot/knot-drawing.txt") == "██████  ██████\n██  ██  ██  ██\n██████  ██████\n"
   expect io.read_text("knot/knot-guide.txt").contains("2 loops, 0 crossings")
@@ -74,7 +74,7 @@ test "a design in a named folder is opened and saved there" {
   run_as_written()
   Env.arguments = ["easter"]
   Fs.write_file("easter/knot-plan.txt", figure_of_eight)
-  expect run_with(" sq") == 0 and not io.exists("knot")
+  expect run_with("l sq") == 0 and not io.exists("knot")
   expect io.read_text("easter/knot-plan.txt") == two_rings
 }
 
@@ -98,7 +98,7 @@ test "undoing a change that was half saved doesn't make the knot count as saved"
   io.make_folders("knot/knot-guide.txt")
 
   // The save replaces the plan and then fails, so q has to ask, and Ctrl-C has to rescue.
-  expect run_with(" suq\x03") == 130
+  expect run_with("l suq\x03") == 130
   expect io.read_text("knot/knot-plan.txt") == two_rings
   expect io.read_text("knot/knot-unsaved.txt") == figure_of_eight
 }
@@ -107,13 +107,13 @@ test "changes outlive a hangup, and the saved plan is left alone" {
   run_as_written()
   write_plan(figure_of_eight)
   Signals.after(2s, :hup)
-  _ = run_with(" ")
+  _ = run_with("l ")
   expect io.read_text("knot/knot-unsaved.txt") == two_rings
   expect io.read_text("knot/knot-plan.txt") == figure_of_eight
   expect open("knot").notice.contains("knot-unsaved.txt")
 }
 
-// Keys that change the figure of eight in each way, and the plan that they leave.
+// Keys that change the figure of eight in each way from its crossing, and the plan that they leave.
 const edits: List<(Text, Text)> = [
   (" ", "Knotwork plan\n#|#\n"),
   ("l ", "Knotwork plan\n#\n"),
@@ -130,14 +130,14 @@ test "q asks about every kind of change" {
   run_as_written()
   (keys, expected) = each(edits)
   write_plan(figure_of_eight)
-  expect run_with("{keys}qy") == 0 and io.read_text("knot/knot-plan.txt") == expected
+  expect run_with("l{keys}qy") == 0 and io.read_text("knot/knot-plan.txt") == expected
 }
 
 test "every kind of change outlives Ctrl-C, even in a dialog" {
   run_as_written()
   (keys, expected) = each(edits)
   write_plan(figure_of_eight)
-  expect run_with("{keys}{each("", "q", "?")}\x03") == 130
+  expect run_with("l{keys}{each("", "q", "?")}\x03") == 130
   expect io.read_text("knot/knot-unsaved.txt") == expected
   expect io.read_text("knot/knot-plan.txt") == figure_of_eight
 }
@@ -156,7 +156,7 @@ test "however it's stopped, changes are on the disk before the terminal is put b
     else => Signals.after(2s, each(unix.SignalKind.term, :int, :hup, :quit))
   }
 
-  _ = always(is_shielded_or_rescued, () => run_with(" "))
+  _ = always(is_shielded_or_rescued, () => run_with("l "))
   expect io.read_text("knot/knot-unsaved.txt") == two_rings
 }
 
@@ -169,7 +169,7 @@ test "Esc goes back from the question, and a new design is rescued too" {
 test "a second interruption leaves the first one's work alone" {
   run_as_written()
   write_plan(figure_of_eight)
-  expect run_with("pj\x03") == 130 and run_with(" \x03") == 130
+  expect run_with("lpj\x03") == 130 and run_with("l \x03") == 130
   expect io.read_text("knot/knot-unsaved.txt") == "Knotwork plan\n# #\n\n. #\n"
   expect io.read_text("knot/knot-unsaved-2.txt") == two_rings
   expect Log.lines.any(line => line.contains("knot-unsaved-2.txt"))
@@ -181,7 +181,7 @@ test "a second interruption leaves the first one's work alone" {
 test "once a rescue is renamed into place, it says that the guide is for another knot" {
   run_as_written()
   write_plan(figure_of_eight)
-  expect run_with("s \x03") == 130
+  expect run_with("sl \x03") == 130
   io.rename("knot/knot-unsaved.txt", "knot/knot-plan.txt")
   expect io.read_text("knot/knot-guide.txt").contains("1 loop,")
   expect open("knot").notice.contains("s saves")

@@ -56,6 +56,7 @@ pub fn show(edit state: App) {
 fn handle_keys(edit state: App) {
   ui.intercept_keys(_ => {
     state.notice.clear()
+    state.shows_whole_square = false
     false
   })
 
@@ -139,7 +140,12 @@ fn knot(edit state: App) {
   ui.with_size((columns, rows) => {
     // The size is zero until the screen has been laid out.
     if columns > 0 and rows > 0 {
-      (across, down) = zoom.reach(columns, rows)
+      (across, down) = if state.shows_whole_square {
+        zoom.square_reach(columns, rows)
+      } else {
+        zoom.reach(columns, rows)
+      }
+
       state.keep_cursor_in_view(across, down)
     }
 

@@ -36,7 +36,7 @@ test "the first border is shown whole" {
 
 test "Space places a wall, turns it and takes it away" {
   var sitting = Sitting.of("# #")
-  expect sitting.press(" ").contains("2 loops") and sitting.rows() == "#|#"
+  expect sitting.press("l ").contains("2 loops") and sitting.rows() == "#|#"
   expect sitting.press(" ").contains("One endless strand") and sitting.rows() == "#-#"
   expect sitting.press(" ").contains("Space places a wall") and sitting.rows() == "# #"
 }
@@ -82,7 +82,7 @@ test "it says when no wall can join the loops" {
 
 test "changes are undone and redone, until a new one is made" {
   var sitting = Sitting.of("# #")
-  for (keys, expected) in [("  u", "#|#"), ("uu", "# #"), ("rrr", "#-#"), ("uu r", "#|#")] {
+  for (keys, expected) in [("l  u", "#|#"), ("uu", "# #"), ("rrr", "#-#"), ("uu r", "#|#")] {
     _ = sitting.press(keys)
     expect sitting.rows() == expected
   }
@@ -97,7 +97,7 @@ test "the brush paints each square that it's moved to, until it's lifted" {
 
 test "a space is cut out for the words" {
   var sitting = Sitting.of("# # # #\n\n# # # #\n\n# # # #")
-  _ = sitting.press("xhlx")
+  _ = sitting.press("llljjxhlx")
   expect sitting.rows() == "# # # #\n\n# . . #\n\n# # # #"
 }
 

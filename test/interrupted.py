@@ -48,7 +48,7 @@ for way in ["ctrl-c", "ctrl-c-held", "sigterm", "closed"]:
         os.execl(os.environ["PROGRAM"], "knotwork", folder)
 
     wait_for(terminal, "endless")
-    os.write(terminal, b"lllll ")
+    os.write(terminal, b"llllll ")
     wait_for(terminal, "bridge")
     if way == "ctrl-c":
         os.write(terminal, b"\x03")
