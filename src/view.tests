@@ -489,11 +489,23 @@ test "one undo takes back the middle and the cursor too, in whichever symmetry i
   expect sitting.state.plan() == stretched and sitting.state.cursor == cursor
 }
 
-test "undoing a w that moved no middle moves none" {
+test "undoing a w or d from before symmetry was on takes the middle back too" {
+  (keys, symmetry, walls) = each(
+    ("wtu", Symmetry.mirror(Point { x: 9, y: 5 }), "C2| Q2|"),
+    ("dttu", :four_way(Point { x: 9, y: 5 }), "C2| Q2| C10| Q10|"),
+  )
+
   var sitting = Sitting.new()
-  _ = sitting.press("wtu")
-  expect sitting.state.field() == app.first_field()
+  expect sitting.press(keys).contains("{symmetry.title()}, 0 odd sets")
+  expect sitting.state.field() == app.first_field() and sitting.state.symmetry() == symmetry
+  expect sitting.press(" ").contains(" 2 loops") and sitting.walls() == walls
+}
+
+test "and redoing one moves it on" {
+  var sitting = Sitting.new()
+  expect sitting.press("wutr").contains("mirror, 1 odd set ") and sitting.size() == (10, 5)
   expect sitting.state.symmetry() == :mirror(Point { x: 10, y: 5 })
+  expect sitting.press(" ").contains(" 2 loops") and sitting.walls() == "C2| S2|"
 }
 
 test "a loop that w or d only moves keeps its color, from the first frame" {
