@@ -307,12 +307,18 @@ pub fn App.undo(edit self) {
     }
   }
 
+  claim if (old @past).last() is some(step) { recenters(step, (old self).symmetry(), @symmetry()) }
+
   earlier = @past.pop() else return
   later = @revise(earlier)
   @undone.push(later)
 }
 
 pub fn App.redo(edit self) {
+  claim if (old @undone).last() is some(step) {
+    recenters(step, (old self).symmetry(), @symmetry())
+  }
+
   later = @undone.pop() else return
   earlier = @revise(later)
   @past.push(earlier)

@@ -190,6 +190,41 @@ test "the editor agrees with a plain model" (changes: List<Change>, commands: Li
   }
 }
 
+// Whether the middle is as far from each side of the paint as from the opposite one.
+fn App.is_centered(self) -> Bool {
+  middle = @symmetry().middle() else return false
+  offsets = @field().squares.map(square => square.center().moved(-middle.x, -middle.y))
+  [offsets.map(at => at.x).sorted(), offsets.map(at => at.y).sorted()].all(
+    line => line[0] == -line[line.size - 1]
+  )
+}
+
+type PressCount = Int where 1 <= it <= 3
+
+test "undoing or redoing a w or d from before t leaves a centered middle centered" (
+  changes: List<Change>,
+  repeats: List<(Side, Axis)>,
+  undo_count: u8,
+  t_count: PressCount,
+) {
+  set_time_limit(120s)
+  var state = App.new(field_after(changes), :no_color)
+  if state.field().squares.is_empty() { return }
+  for (side, axis) in repeats {
+    for command in [Command.move(side), :repeat(axis)] { state.perform(command) }
+  }
+
+  step_count = state.past.size
+  for _ in 0..undo_count % (step_count + 1) { state.undo() }
+  for _ in 0..t_count { state.step_symmetry() }
+  for command in [Command.undo, :redo] {
+    for _ in 0..step_count {
+      state.perform(command)
+      expect state.is_centered()
+    }
+  }
+}
+
 test "a square that's moved is an unsaved change, though the counts are the same" {
   var state = App.new(Field.border(1, 1, 1), :no_color)
   for command in [Command.act, :move(:right), :move_and_act(:right)] { state.perform(command) }

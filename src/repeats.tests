@@ -4,11 +4,11 @@ import ./symmetry { Symmetry }
 import ./twins { Sheet, plain_set }
 
 // `lines` has the centers of the columns or rows to repeat, from the last to the first.
-pub data Repeat { is_wider: Bool, lines: List<Int>, moves_middle: Bool }
+pub data Repeat { is_wider: Bool, lines: List<Int> }
 
 pub fn Repeat.new(is_wider: Bool, center: Point, symmetry: Symmetry) -> Repeat {
   lines = Set.of(plain_set(symmetry, center).map(at => if is_wider { at.x } else { at.y }))
-  Repeat { is_wider, lines: lines.keys().sorted().reversed(), moves_middle: symmetry is not :off }
+  Repeat { is_wider, lines: lines.keys().sorted().reversed() }
 }
 
 pub fn Repeat.line_of(self, at: Point) -> Int {
@@ -42,7 +42,7 @@ pub fn Repeat.cursor_after(self, start: Point, sign: Int) -> Point {
 }
 
 pub fn Repeat.symmetry_after(self, symmetry: Symmetry, sign: Int) -> Symmetry {
-  distance = if @moves_middle { sign * @lines.size } else { 0 }
+  distance = sign * @lines.size
   match symmetry {
     :off => :off
     :mirror(middle) => :mirror(@shifted(middle, distance))

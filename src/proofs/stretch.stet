@@ -64,14 +64,7 @@ pub spec fn is_carried(stretch: Stretch, from: Point, to: Point) -> Bool {
 
 // It's the same kind of symmetry, and its middle has moved half a square for each line.
 pub spec fn is_recentered(stretch: Stretch, from: Symmetry, to: Symmetry) -> Bool {
-  line_count = if not stretch.moves_middle {
-    0
-  } else if stretch.first == stretch.last {
-    1
-  } else {
-    2
-  }
-
+  line_count = if stretch.first == stretch.last { 1 } else { 2 }
   distance = if stretch.is_reversed { -line_count } else { line_count }
   (right, down) = if stretch.axis is :wider { (distance, 0) } else { (0, distance) }
   match (from, to) {
