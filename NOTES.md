@@ -1,7 +1,7 @@
 # Notes
 
 ## Open questions
-- If `w` or `d` was pressed with symmetry off, and symmetry is turned on before it's undone or redone, should the middle move with the design? Here it stays, since that key never moved it (rule 9), so sets may turn odd. Stepping `t` around finds the middle again.
+None.
 
 ## Rules that must always hold
 1. Along every ribbon, crossings alternate strictly between over and under.
@@ -16,6 +16,7 @@
 10. `w` and `d` lose none of my squares or walls.
 11. A save never erases a drawing or guide that doesn't match the plan beside it.
 12. A change that I've seen on the screen outlives a signal or a closed terminal, if the folder can be written.
+13. Undoing or redoing a `w` or `d` that I pressed with symmetry off leaves a centered middle centered.
 
 ## Other rules
 - A wall can stand only between two painted squares, and goes when either is cut out. The edge of the paint turns the ribbon as a wall does.
@@ -33,7 +34,7 @@
 - `w` repeats the column of the cursor's square, with its paint and the walls between its own squares, just right of it. No wall stands between the two, and all that was further right moves over, with the walls on the old column's right side. `d` does the same for a row, downward. A cursor between squares belongs to the one below it or on its right, as for a brush.
 - If the cursor's column has no paint, `w` changes nothing and says why, even if a twin's has some. So does `d` for a row. Otherwise each other column or row that holds a twin of that square is repeated too, painted or not, and the middle moves half a square right or down for each one added.
 - After `w` or `d`, the cursor is at the same place on the old square. A brush stays down, and paints or cuts nothing.
-- Undoing or redoing `w` or `d` moves the middle by as much as that key did, in whichever symmetry is on by then. The cursor keeps its place in the pattern, and goes from a copy that's taken away to the old square.
+- Undoing or redoing `w` or `d` moves the middle half a square for each column or row, in whichever symmetry is on by then, even if it was off when the key was pressed. That counts as part of what the key changed. The cursor keeps its place in the pattern, and goes from a copy that's taken away to the old square.
 - A design opens with the cursor on its first `<>`. One with paint but no `<>` opens with it in the middle of its first painted square in reading order, scrolled just enough to show all of that square.
 - Zoomed out, walls, hints and the marks of twins and odd sets aren't drawn, but every key still works. The title always names the symmetry, and counts the odd sets while it's on.
 - The symmetry and its middle are kept with the plan, rescues included, and changing them is an unsaved change. A plan that names none opens with symmetry off, and while it's off no file mentions it.

@@ -51,7 +51,7 @@ Many frames can't be both symmetric and one strand, so Enter changes just the pl
 
 `w` repeats the cursor's column of squares, with its paint and the walls between its own squares, and moves the rest over to the right. `d` repeats its row, and moves the rest down. So in the space for the words they make that space larger, and in a side of the frame they make that side thicker. A column or row with no paint isn't repeated.
 
-With symmetry on, they also repeat the column or row of the square's twins, and the middle moves to match. One `u` takes all of that back.
+With symmetry on, they also repeat the column or row of the square's twins, and the middle moves to match. One `u` takes all of that back. Undo and redo move the middle even if you've turned symmetry on since the `w` or `d`.
 
 ### The files
 
@@ -91,7 +91,7 @@ For any painted area and any walls:
 
 These rules are proved in part:
 
-- Undo gives back exactly the squares and walls from before the step, and the middle too unless `t` has been pressed since (src/app.stet, src/patch.stet and src/stretch.stet). Redo is only tested, and so is undoing a step again after it's redone.
+- Undo gives back exactly the squares and walls from before the step, and the middle too unless `t` has been pressed since. Undoing `w` or `d` moves the middle back half a square for each column or row, in whichever symmetry is on (src/app.stet, src/patch.stet and src/stretch.stet). Redo is only tested, and so is undoing a step again after it's redone.
 - Painting, cutting or setting a wall changes just that place and its twins, and a square that's cut out takes the walls on its sides with it. Making a design symmetric copies the first place of each set (src/field.stet and src/symmetry.stet). That Space, the brushes and `c` make the right one of these changes, in the right place, is only tested.
 - Each loop has its own color number, and while the terminal has colors enough, each number is one of them (src/inks.stet and src/design.stet). That different numbers show as different colors is only tested, with 16 colors, 256 and full color. With many loops, some are too close to tell apart by eye.
 - A save that succeeds has written all three files from the current knot and symmetry, and one that fails leaves the changes unsaved. The program replaces no other file, so it never overwrites a plan that it has set aside (src/main.stet, src/storage.stet and src/saving.stet). The files' names, what they say, and setting a plan aside when it's needed are only tested.
@@ -109,7 +109,7 @@ The proofs don't cover how the weave is shown, or that each key starts the right
 - A saved plan opens with the same squares, walls, symmetry and middle. A crash or a failing disk leaves each file whole, and the next start says if they don't match.
 - A crash or a failing disk loses no drawing or guide that can't be made again, and a start says if their plan is missing.
 - Sittings that share a folder lose none of each other's saves, and leave the three files of one knot.
-- Painting, cutting, walls, choosing a symmetry, copying, `w`, `d`, undo, redo and what counts as unsaved agree with a plain model. So do the twin that Enter goes to, where undo and redo leave the cursor, and where they leave the middle after `t`. The history stays small on a large panel.
+- Painting, cutting, walls, choosing a symmetry, copying, `w`, `d`, undo, redo and what counts as unsaved agree with a plain model. So do the twin that Enter goes to, where undo and redo leave the cursor, and where they leave the middle after `t`. A middle that's centered stays so when a `w` or `d` from before `t` is undone or redone. The history stays small on a large panel.
 - A loop that `w` or `d` only moves keeps its color.
 - The keys, and that unsaved changes outlive Ctrl-C, even if it's held down, a signal and a closed terminal. They outlive the last two however many keys are waiting, however long one takes, and even if the terminal has stalled.
 - A panel of 10,000 squares in the built program.

@@ -37,7 +37,6 @@ pub type Stretch {
   // Where the repeated lines' centers are without the copies. They're the same if there's just one.
   first: Int,
   last: Int,
-  moves_middle: Bool,
   // It takes the copies away again.
   is_reversed: Bool = false,
 }
@@ -65,7 +64,6 @@ pub spec fn repeats_set(stretch: Stretch, axis: Axis, square: Square, symmetry: 
 
   stretch.axis == axis
     and not stretch.is_reversed
-    and stretch.moves_middle == (symmetry is not :off)
     and stretch.first == min(line, other)
     and stretch.last == max(line, other)
 }
@@ -78,7 +76,7 @@ pub fn Stretch.new(axis: Axis, square: Square, symmetry: Symmetry) -> Stretch {
 
   // A set's first and last places are at its opposite corners.
   (a, b) = (axis.of(set[0]), axis.of(set[set.size - 1]))
-  Stretch { axis, first: min(a, b), last: max(a, b), moves_middle: symmetry is not :off }
+  Stretch { axis, first: min(a, b), last: max(a, b) }
 }
 
 pub fn Stretch.reversed(self) -> Stretch { Stretch { ..self, is_reversed: not @is_reversed } }
@@ -167,14 +165,13 @@ pub fn Stretch.applied_to(self, from: Field) -> Field {
   field
 }
 
-// The middle moves half a square for each line, unless symmetry was off when they were chosen.
+// The middle moves half a square for each line, whichever symmetry was on when they were chosen.
 pub fn Stretch.symmetry_after(self, symmetry: Symmetry) -> Symmetry {
   claim is_recentered(self, symmetry, result)
   claim every to: Symmetry {
     if is_recentered(self, symmetry, to) { result == to }
   }
 
-  if not @moves_middle { return symmetry }
   line_count = if @first == @last { 1 } else { 2 }
   distance = if @is_reversed { -line_count } else { line_count }
   match symmetry {
