@@ -200,10 +200,11 @@ fn App.is_centered(self) -> Bool {
 }
 
 type PressCount = Int where 1 <= it <= 3
+type Repeats = List<(Side, Axis)> where it.size <= 5
 
 test "undoing or redoing a w or d from before t leaves a centered middle centered" (
   changes: List<Change>,
-  repeats: List<(Side, Axis)>,
+  repeats: Repeats,
   undo_count: u8,
   t_count: PressCount,
 ) {
