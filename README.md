@@ -69,8 +69,8 @@ Other plans may appear beside them: `knot-unsaved.txt` if the program is stopped
 
 After a closed terminal, SIGTERM, SIGHUP, SIGINT or SIGQUIT, the rescue has all that the screen had shown, even if the program looked hung. If the terminal has stalled, the program may take another 15 seconds to end. The rescue has these limits:
 
-- It has five seconds to write the plan. That's too few if the disk has hung, or the design is many thousands of squares across in both directions.
-- It can't follow a power cut, SIGKILL or any other signal, or a SIGINT that comes while it's being written after an earlier signal. A program that's suspended starts it only once it's continued.
+- After a signal, it has five seconds to write the plan. That's too few if the disk has hung, or the design is many thousands of squares across in both directions.
+- There's none after a power cut, SIGKILL or any other signal, and a further SIGINT cuts it short. A program that's suspended starts it only once it's continued.
 - Very rarely, it can be held up for good if the program starts a write to a stalled terminal at the same instant.
 
 ## What's proved

@@ -4,6 +4,7 @@
 // output. So another thread waits for the signal, and rescues the last state that the screen has
 // shared.
 import sockets { SignalQueue }
+import tasks
 import ./app { App }
 import ./storage
 
@@ -28,7 +29,9 @@ fn Slot.close(edit self) -> App? { @state.take() }
 pub fn stand_by(signals: SignalQueue, folder: Path) {
   _ = signals.next()
   state = Latest.close() else return
-  as_cleanup(() => keep_unsaved_changes(state, folder))
+
+  // After Ctrl-C there's no time limit, which as_cleanup would set.
+  tasks.uncanceled(forever, () => keep_unsaved_changes(state, folder))
 }
 
 fn keep_unsaved_changes(state: App, folder: Path) {
