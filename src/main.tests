@@ -8,6 +8,7 @@ import extra/tui
 import ./grid { Point }
 import ./guide
 import ./picture
+import ./samples { first_plan_with_wall }
 import ./weave { Weave }
 
 with Env = FakeEnv.new(),
@@ -343,8 +344,11 @@ fn screen_after(keys: Str) -> Text {
   Stdin.after(1s, keys)
   Stdin.after(5s, "q")
   expect main() == 0
+  last_screen()
+}
 
-  // The output is played only as far as the code that leaves the full screen.
+// The output is played only as far as the code that leaves the full screen.
+fn last_screen() -> Text {
   var pane = tui.Pane.new(80, 24, 0)
   _ = pane.push(Stdout.out.cut_bytes("\x1b[?1049l").0)
   pane.frame(0).text()
@@ -408,4 +412,35 @@ test "however a signal falls among the keys, there's one rescue, with all that w
   rescued_count = if names.is_empty() { 1 } else { io.read_text("knot/{names[0]}").count("#") }
   expect names.size <= 1
   for count in rescued_count + 1..=5 { expect not Stdout.out.contains("{count} loops") }
+}
+
+test "SIGTERM during the question on quitting rescues the changes, and writes nothing else" {
+  run_as_written()
+  Signals.after(2s, :term)
+  _ = run_with(" q")
+  expect Stdout.out.contains("Save your changes?") and io.list_names("knot") == ["knot-unsaved.txt"]
+  expect io.read_text("knot/knot-unsaved.txt") == first_plan_with_wall
+}
+
+test "SIGTERM after a change was undone makes no folder, and says nothing of a rescue" {
+  run_as_written()
+  Signals.after(2s, :term)
+  _ = run_with(" u")
+  expect Signals.exit_signal == :term and not io.exists("knot") and Log.lines.is_empty()
+}
+
+test "q closes the help, and only another q asks about the changes" {
+  run_as_written()
+  expect not screen_at_ctrl_c(" ?q").contains("Esc closes")
+  expect not Stdout.out.contains("Save your changes?")
+  expect screen_at_ctrl_c(" ?qq").contains("Save your changes?")
+}
+
+// What's on the screen after these keys, which mustn't quit.
+fn screen_at_ctrl_c(keys: Str) -> Text {
+  Stdout.out.clear()
+  Stdin.after(1s, keys)
+  Stdin.after(5s, "\x03")
+  expect main() == 130
+  last_screen()
 }

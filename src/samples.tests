@@ -3,6 +3,21 @@ import random
 import ./field { Field, Wall }
 import ./grid { Square }
 
+// The plan of a new design after Space, which has an upright wall at C2.
+pub const first_plan_with_wall = """
+  Knotwork plan
+  #|# # # # # # # #
+
+  # # # # # # # # #
+
+  # # . . . . . # #
+
+  # # # # # # # # #
+
+  # # # # # # # # #
+
+  """
+
 type Coordinate = i32 where -2 <= it <= 5
 
 pub type Change =

@@ -580,3 +580,31 @@ test "a design with no <> opens on its first square, with all of that in view" (
     expect line.char_list()[column..column + 6].all(glyph => glyph == '█')
   }
 }
+
+test "after the first key, the screen scrolls only to keep the cursor itself in view" {
+  var strand = Sitting.new()
+  strand.join_all()
+  var sitting = strand.reopened()
+  expect top_edge_line(sitting.press("")) == 3
+
+  on_edge = sitting.press("k")
+  expect top_edge_line(on_edge) == 3 and on_edge.lines()[1].contains("[]")
+  expect on_edge.contains("Walls go where ribbons cross, and paint in a square's middle.")
+
+  above = sitting.press("k")
+  expect top_edge_line(above) == 5 and above.lines()[1].contains("[]")
+  expect above.contains("Space paints this square.")
+}
+
+// The first line below the title that has ribbon, counted from 1.
+fn top_edge_line(screen: Str) -> Int {
+  2 + (screen.lines()[1..].find_where(line => line.contains("█")) else panic("there's no ribbon"))
+}
+
+test "while the hints are hidden, the title says that Tab finds them" {
+  key = each("z", "m")
+  var sitting = Sitting.new()
+  expect sitting.press("").lines()[0].ends_with("Each <> would join two.")
+  expect sitting.press(key).lines()[0].ends_with("Tab finds a place to join two.")
+  expect sitting.press(key).lines()[0].ends_with("Each <> would join two.")
+}
