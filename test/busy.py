@@ -2,7 +2,14 @@
 """Stops the built program while it's far behind with its keys, and looks at the rescued plan."""
 import signal
 
-from sitting import Sitting, panel, plan_text
+from sitting import CTRL_C, Sitting, new_folder, panel, plan_text
+
+STOPS = {
+    "a closed terminal": Sitting.close_terminal,
+    "SIGTERM": lambda sitting: sitting.send(signal.SIGTERM),
+    "SIGHUP": lambda sitting: sitting.send(signal.SIGHUP),
+    "SIGINT": lambda sitting: sitting.send(signal.SIGINT),
+}
 
 
 def walled(columns, rows, wall_count=1):
@@ -20,22 +27,19 @@ def cut(side, count):
     return lines
 
 
-def with_wall_shown(side):
-    sitting = Sitting(plan_text(panel(side, side)))
-    sitting.press(" ")
-    sitting.wait_for("Space turns this wall")
-    return sitting
+def open_panel(side):
+    return Sitting(new_folder(plan_text(panel(side, side))))
 
 
 signal.alarm(240)
-for way in [None, signal.SIGTERM]:
-    sitting = with_wall_shown(400)
+for way in ["a closed terminal", "SIGTERM"]:
+    sitting = open_panel(400).place_wall()
     sitting.press("jjjjx")
     for _ in range(60):
         sitting.press("l")
         sitting.watch(2 / 60)
 
-    sitting.stop(way)
+    STOPS[way](sitting)
     counts = range(sitting.screen()[9].count("··"), 62)
     assert sitting.rescued() in (plan_text(cut(400, count)) for count in counts), way
 
@@ -44,15 +48,15 @@ for way in [None, signal.SIGTERM]:
 SIDE = 200
 WAITING = {
     "w" * 3000: lambda count: walled(SIDE + count, SIDE),
-    "d" * 3000 + "\x03": lambda count: walled(SIDE, SIDE + count, 1 + count),
+    "d" * 3000 + CTRL_C: lambda count: walled(SIDE, SIDE + count, 1 + count),
     "jjjjx" + "ur" * 1500: lambda count: cut(SIDE, min(count, 1)),
     "\t" * 3000 + "qn": lambda count: walled(SIDE, SIDE),
 }
 
 for keys, design_after in WAITING.items():
-    for way in [None, signal.SIGTERM, signal.SIGHUP, signal.SIGINT]:
-        sitting = with_wall_shown(SIDE)
+    for way in STOPS:
+        sitting = open_panel(SIDE).place_wall()
         sitting.press(keys)
         sitting.watch(0.3)
-        sitting.stop(way)
+        STOPS[way](sitting)
         assert sitting.rescued() in (plan_text(design_after(n)) for n in range(100)), (keys[0], way)

@@ -1,66 +1,38 @@
 #!/usr/bin/env python3
 """Changes a knot in the built program, stops it in each way, and looks for the rescued plan."""
-import fcntl
-import os
-import pathlib
-import pty
-import select
 import signal
-import struct
-import termios
+
+from sitting import CTRL_C, Sitting, new_folder
 
 SAVED = "Knotwork plan\n# #\n"
 CHANGED = "Knotwork plan\n# # . #\n"
 
 
-def wait_for(terminal, text):
-    seen = b""
-    while text.encode() not in seen:
-        seen += os.read(terminal, 65536)
+def press_ctrl_c(sitting):
+    sitting.press(CTRL_C)
+    sitting.read_to_end()
 
 
-def read_to_end(terminal):
-    try:
-        while os.read(terminal, 65536):
-            pass
-    except OSError:
-        pass  # This is how Linux reports that the terminal has closed.
+def hold_ctrl_c(sitting):
+    while not sitting.has_ended():
+        try:
+            sitting.press(CTRL_C)
+            sitting.watch(0.0001)
+        except OSError:
+            pass  # The program has just ended.
 
 
-def press_ctrl_c(terminal):
-    try:
-        os.write(terminal, b"\x03")
-        if select.select([terminal], [], [], 0.0001)[0]:
-            os.read(terminal, 65536)
-    except OSError:
-        pass  # The program has just ended.
+def send_sigterm(sitting):
+    sitting.send(signal.SIGTERM)
+    sitting.read_to_end()
 
 
 signal.alarm(60)
-for way in ["ctrl-c", "ctrl-c-held", "sigterm", "closed"]:
-    folder = pathlib.Path(way)
-    folder.mkdir()
-    (folder / "knot-plan.txt").write_text(SAVED)
-
-    child, terminal = pty.fork()
-    if child == 0:
-        fcntl.ioctl(0, termios.TIOCSWINSZ, struct.pack("HHHH", 24, 80, 0, 0))
-        os.execl(os.environ["PROGRAM"], "knotwork", folder)
-
-    wait_for(terminal, "endless")
-    os.write(terminal, b"llllll ")
-    wait_for(terminal, "bridge")
-    if way == "ctrl-c":
-        os.write(terminal, b"\x03")
-        read_to_end(terminal)
-    elif way == "ctrl-c-held":
-        while os.waitid(os.P_PID, child, os.WEXITED | os.WNOHANG | os.WNOWAIT) is None:
-            press_ctrl_c(terminal)
-    elif way == "sigterm":
-        os.kill(child, signal.SIGTERM)
-        read_to_end(terminal)
-
-    os.close(terminal)
-    os.waitpid(child, 0)
-    assert (folder / "knot-unsaved.txt").read_text() == CHANGED, way
-    assert (folder / "knot-plan.txt").read_text() == SAVED, way
+for stop in [press_ctrl_c, hold_ctrl_c, send_sigterm, Sitting.close_terminal]:
+    sitting = Sitting(new_folder(SAVED))
+    sitting.wait_for("endless")
+    sitting.press("llllll ")
+    sitting.wait_for("bridge")
+    stop(sitting)
+    assert sitting.rescued() == CHANGED, stop.__name__
+    assert (sitting.folder / "knot-plan.txt").read_text() == SAVED, stop.__name__

@@ -1,4 +1,4 @@
-"""Runs the built program on a terminal of 80 by 24, for the scripts that stop it."""
+"""Runs the built program on a terminal of its own, for every Python script here and in slow/."""
 import codecs
 import fcntl
 import os
@@ -10,6 +10,8 @@ import struct
 import tempfile
 import termios
 import time
+
+CTRL_C = "\x03"
 
 # A control sequence with its numbers and its letter, or else a character.
 TOKEN = re.compile(r"\x1b\[([0-?]*)[ -/]*([@-~])|([^\x1b])")
@@ -24,30 +26,79 @@ def plan_text(lines):
     return "Knotwork plan\n" + "".join("".join(line) + "\n" for line in lines)
 
 
-class Sitting:
-    def __init__(self, plan=None):
-        self.folder = pathlib.Path(tempfile.mkdtemp(dir="."))
-        if plan:
-            (self.folder / "knot-plan.txt").write_text(plan)
+def first_plan_with_wall():
+    """The plan of a new design after Space, which has an upright wall at C2."""
+    lines = panel(9, 5)
+    lines[0][1] = "|"
+    lines[4][4:13:2] = "....."
+    return plan_text(lines)
 
+
+def new_folder(plan=None):
+    folder = pathlib.Path(tempfile.mkdtemp(dir="."))
+    if plan:
+        (folder / "knot-plan.txt").write_text(plan)
+    return folder
+
+
+def set_size(terminal, columns, rows):
+    fcntl.ioctl(terminal, termios.TIOCSWINSZ, struct.pack("HHHH", rows, columns, 0, 0))
+
+
+class Sitting:
+    def __init__(self, folder, size=(80, 24)):
+        """Starts the program, and waits for its first screen."""
+        self.folder, self.size = folder, size
         self.child, self.terminal = pty.fork()
         if self.child == 0:
-            fcntl.ioctl(0, termios.TIOCSWINSZ, struct.pack("HHHH", 24, 80, 0, 0))
+            set_size(0, *size)
             os.environ["TERM"] = "xterm-256color"
-            os.execl(os.environ["PROGRAM"], "knotwork", self.folder)
+            os.execl(os.environ["PROGRAM"], "knotwork", folder)
 
         self.decoder = codecs.getincrementaldecoder("utf-8")("replace")
         self.unread, self.cells, self.row, self.column = "", {}, 1, 1
-        self.wait_for("loops")
+        self.wait_for("Arrows move")
+
+    # What the user or the system does.
 
     def press(self, keys):
         os.write(self.terminal, keys.encode())
 
+    def place_wall(self):
+        """Presses Space on a crossing, and waits until the wall is shown."""
+        self.press(" ")
+        self.wait_for("Space turns this wall")
+        return self
+
+    def send(self, *signals):
+        for number in signals:
+            os.kill(self.child, number)
+
+    def resize(self, columns, rows):
+        self.size = (columns, rows)
+        set_size(self.terminal, columns, rows)
+
+    def close_terminal(self):
+        os.close(self.terminal)
+
+    def stall(self):
+        """From now on the terminal takes not a byte, as if its buffer were full."""
+        # With TIOCGPTPEER, Linux opens the program's side of the terminal.
+        other_side = fcntl.ioctl(self.terminal, 0x5441, os.O_RDWR | os.O_NOCTTY)
+        termios.tcflow(other_side, termios.TCOOFF)
+        os.close(other_side)
+
+    # What the terminal shows.
+
     def screen(self):
-        return ["".join(self.cells.get((y, x), " ") for x in range(1, 81)) for y in range(1, 25)]
+        columns, rows = (range(1, count + 1) for count in self.size)
+        return ["".join(self.cells.get((y, x), " ") for x in columns) for y in rows]
+
+    def shows(self, text):
+        return any(text in line for line in self.screen())
 
     def wait_for(self, text):
-        while not any(text in line for line in self.screen()):
+        while not self.shows(text):
             self.watch(0.02)
 
     def watch(self, seconds):
@@ -55,10 +106,13 @@ class Sitting:
         end = time.monotonic() + seconds
         while (left := end - time.monotonic()) > 0:
             if select.select([self.terminal], [], [], left)[0]:
-                self.unread += self.decoder.decode(os.read(self.terminal, 65536))
+                self.unread += self.read()
                 while token := TOKEN.match(self.unread):
                     self.unread = self.unread[token.end():]
                     self.play(*token.groups())
+
+    def read(self):
+        return self.decoder.decode(os.read(self.terminal, 65536))
 
     def play(self, numbers, command, character):
         if character:
@@ -69,21 +123,32 @@ class Sitting:
         elif command == "K":
             self.cells = {at: cell for at, cell in self.cells.items() if at[0] != self.row}
 
-    def stall(self):
-        """From now on the terminal takes not a byte, as if its buffer were full."""
-        # With TIOCGPTPEER, Linux opens the program's side of the terminal.
-        other_side = fcntl.ioctl(self.terminal, 0x5441, os.O_RDWR | os.O_NOCTTY)
-        termios.tcflow(other_side, termios.TCOOFF)
-        os.close(other_side)
+    # How it ends.
 
-    def stop(self, way):
-        """Sends a signal, or for None closes the terminal."""
-        if way is None:
-            os.close(self.terminal)
-        else:
-            os.kill(self.child, way)
+    def read_to_end(self):
+        """Returns the rest of the program's output."""
+        output = ""
+        try:
+            while True:
+                output += self.read()
+        except OSError:
+            return output  # This is how Linux reports that the program has left the terminal.
+
+    def has_ended(self):
+        return os.waitid(os.P_PID, self.child, os.WEXITED | os.WNOHANG | os.WNOWAIT) is not None
+
+    def wait_for_exit(self):
+        """Returns the exit code, or minus the signal. It reads none of the program's output."""
+        return os.waitstatus_to_exitcode(os.waitpid(self.child, 0)[1])
+
+    def quit_with(self, keys):
+        """Presses keys that end the program with code 0, and returns the rest of its output."""
+        self.press(keys)
+        output = self.read_to_end()
+        assert self.wait_for_exit() == 0
+        return output
 
     def rescued(self):
         """Waits for the program to end, without reading its output, and returns its rescue."""
-        os.waitpid(self.child, 0)
+        self.wait_for_exit()
         return (self.folder / "knot-unsaved.txt").read_text()
