@@ -6,6 +6,7 @@ import pathlib
 import pty
 import re
 import select
+import signal
 import struct
 import tempfile
 import termios
@@ -46,12 +47,14 @@ def set_size(terminal, columns, rows):
 
 
 class Sitting:
-    def __init__(self, folder, size=(80, 24)):
+    def __init__(self, folder, size=(80, 24), ignored_signals=()):
         """Starts the program, and waits for its first screen."""
         self.folder, self.size = folder, size
         self.child, self.terminal = pty.fork()
         if self.child == 0:
             set_size(0, *size)
+            for number in ignored_signals:
+                signal.signal(number, signal.SIG_IGN)
             os.environ["TERM"] = "xterm-256color"
             os.execl(os.environ["PROGRAM"], "knotwork", folder)
 
