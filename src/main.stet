@@ -31,7 +31,7 @@ fn open(folder: Path) -> App {
     notices.push("The plan for the saved drawing or guide is missing, so this is a new design.")
   }
 
-  names = storage.names_set_aside(folder)
+  names = storage.plans_set_aside(folder)
   if not names.is_empty() {
     notices.push("To open other work, rename {names.join(" or ")} to knot-plan.txt and restart.")
   }

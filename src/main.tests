@@ -408,7 +408,7 @@ test "however a signal falls among the keys, there's one rescue, with all that w
   Signals.after(1s + 10ms * each(0..5), :term)
   _ = simulate(only: [], main)
 
-  names = storage.names_set_aside("knot")
+  names = storage.plans_set_aside("knot")
   rescued_count = if names.is_empty() { 1 } else { io.read_text("knot/{names[0]}").count("#") }
   expect names.size <= 1
   for count in rescued_count + 1..=5 { expect not Stdout.out.contains("{count} loops") }

@@ -89,7 +89,7 @@ test "a sitting that's alone sets nothing aside" {
   var state = new_sitting()
   for _ in 0..5 {
     state.join()
-    expect save(edit state, "card") and storage.names_set_aside("card").is_empty()
+    expect save(edit state, "card") and storage.plans_set_aside("card").is_empty()
   }
 }
 

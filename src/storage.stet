@@ -1,5 +1,6 @@
 // A design's files, which share a folder.
 import io
+import ./field { Field }
 import ./guide
 import ./picture
 import ./plan { Plan }
@@ -7,20 +8,34 @@ import ./symmetry { Symmetry }
 import ./weave { Weave }
 
 fn plan_file(folder: Path) -> Path { "{folder}/knot-plan.txt" }
-fn drawing_file(folder: Path) -> Path { "{folder}/knot-drawing.txt" }
-fn guide_file(folder: Path) -> Path { "{folder}/knot-guide.txt" }
 
-// The files that are made from a plan, and what a copy of each is called.
-table Page | old_stem: Str {
-  drawing  | "knot-drawing-old"
-  guide    | "knot-guide-old"
+// The files that are made from a plan, and what a copy of each is set aside as.
+table Page | file_name: Str     | aside: Aside {
+  drawing  | "knot-drawing.txt" | :old_drawing
+  guide    | "knot-guide.txt"   | :old_guide
+}
+
+fn Page.file(self, folder: Path) -> Path { "{folder}/{@file_name}" }
+
+// Only the guide needs the field's weave, which is slow to make, so pass that if you have it.
+fn Page.text_for(self, field: Field, symmetry: Symmetry, woven: read Weave? = none) -> Text {
+  match (self, woven) {
+    (:drawing, _) => picture.drawing(field)
+    (:guide, some(given)) => guide.write(given, symmetry)
+    (:guide, none) => guide.write(Weave.of(field), symmetry)
+  }
+}
+
+// The files that are written under a new name, and never replaced.
+table Aside     | stem: Str          | is_plan: Bool {
+  unsaved_plan  | "knot-unsaved"     | true
+  replaced_plan | "knot-replaced"    | true
+  old_drawing   | "knot-drawing-old" | false
+  old_guide     | "knot-guide-old"   | false
 }
 
 // Where a save has copied the plan, the drawing or the guide that it found.
 pub data Kept { kind: Text, name: Text }
-
-const unsaved_stem = "knot-unsaved"
-const replaced_stem = "knot-replaced"
 
 // How long a save waits for another sitting's to finish.
 const time_to_wait = 10s
@@ -45,20 +60,22 @@ pub fn save(folder: Path, woven: Weave, symmetry: Symmetry, known: Plan?, edit k
 
   claim if succeeds {
     any io.save(path, text, durable) returned _ {
-      path == drawing_file(folder) and text == picture.drawing(woven.field).bytes and durable
+      path == Page.drawing.file(folder) and text == picture.drawing(woven.field).bytes and durable
     }
   }
 
   claim if succeeds {
     any io.save(path, text, durable) returned _ {
-      path == guide_file(folder) and text == guide.write(woven, symmetry).bytes and durable
+      path == Page.guide.file(folder) and text == guide.write(woven, symmetry).bytes and durable
     }
   }
 
   // It replaces no other file.
   claim never uses files except [files.read, io.make_folders, io.lock, io.save_new, io.save]
   claim before io.save(path, _, _) {
-    path == plan_file(folder) or path == drawing_file(folder) or path == guide_file(folder)
+    path == plan_file(folder)
+      or path == Page.drawing.file(folder)
+      or path == Page.guide.file(folder)
   }
 
   // A drawing or a guide is replaced only if it's missing, can be made again, or has been copied.
@@ -76,35 +93,51 @@ pub fn save(folder: Path, woven: Weave, symmetry: Symmetry, known: Plan?, edit k
   plan_text = plan.write(woven.field, symmetry)
   io.make_folders(folder)
   _lock = io.lock("{folder}/", time_to_wait)
-  if has_other_plan(folder, plan_text, known) {
-    name = set_aside(folder, replaced_stem, io.read(plan_file(folder)))
-    kept.push(Kept { kind: "plan", name })
+  found = load_and_keep_other_plan(folder, plan_text, known, edit kept)
+
+  // The plan goes first, since the pages can be made again from it.
+  io.save(plan_file(folder), plan_text)
+  for page in Page.all {
+    replace_page(folder, page, page.text_for(woven.field, symmetry, woven), found, edit kept)
+  }
+}
+
+// Returns the plan that's there, if it can be opened. Unless it's `current` or `known`, it's set
+// aside. So is one that can't be opened, since it may have just one mistake.
+fn load_and_keep_other_plan(
+  folder: Path,
+  current: Str,
+  known: Plan?,
+  edit kept: List<Kept>,
+) -> Plan? {
+  found = load(folder) catch _ {
+    keep_plan(folder, edit kept)
+    return none
   }
 
-  found = load(folder) catch _ { none }
+  if found?.text() is some(text) and text != current and text != known?.text() {
+    keep_plan(folder, edit kept)
+  }
 
-  // The plan goes first, since the other two can be made again from it.
-  io.save(plan_file(folder), plan_text)
-  replace_page(folder, :drawing, picture.drawing(woven.field), found, edit kept)
-  replace_page(folder, :guide, guide.write(woven, symmetry), found, edit kept)
+  found
+}
+
+fn keep_plan(folder: Path, edit kept: List<Kept>) {
+  name = set_aside(folder, :replaced_plan, io.read(plan_file(folder)))
+  kept.push(Kept { kind: "plan", name })
 }
 
 // What's there is copied first, unless it's this text already or was written for the plan `found`.
 fn replace_page(folder: Path, page: Page, text: Str, found: Plan?, edit kept: List<Kept>) {
-  file = if page is :drawing { drawing_file(folder) } else { guide_file(folder) }
+  file = page.file(folder)
   had = io.read(file) catch io.Error { reason: :missing, .. } { return io.save(file, text) }
-  if had != text.bytes and not (found is some(knot) and had == page.text_for(knot).bytes) {
-    kept.push(Kept { kind: page.name, name: set_aside(folder, page.old_stem, had) })
+  can_be_made_again = had == text.bytes
+    or (found is some(knot) and had == page.text_for(knot.field, knot.symmetry).bytes)
+  if not can_be_made_again {
+    kept.push(Kept { kind: page.name, name: set_aside(folder, page.aside, had) })
   }
 
   io.save(file, text)
-}
-
-fn Page.text_for(self, knot: Plan) -> Text {
-  match self {
-    :drawing => picture.drawing(knot.field)
-    :guide => guide.write(Weave.of(knot.field), knot.symmetry)
-  }
 }
 
 spec fn is_page_of(found: Plan?, contents: [u8]) -> Bool {
@@ -113,22 +146,12 @@ spec fn is_page_of(found: Plan?, contents: [u8]) -> Bool {
       or contents == guide.write(Weave.of(knot.field), knot.symmetry).bytes)
 }
 
-// A plan that can't be opened counts too, since it may have just one mistake.
-fn has_other_plan(folder: Path, current: Str, known: Plan?) -> Bool {
-  loaded = load(folder) catch _ { return true }
-  found = loaded?.text() else return false
-  found != current and found != known?.text()
-}
-
 // Whether the saved drawing and guide are those of this knot.
 pub fn has_pages_for(folder: Path, woven: Weave, symmetry: Symmetry) -> Bool {
-  is_holding(drawing_file(folder), picture.drawing(woven.field))
-    and is_holding(guide_file(folder), guide.write(woven, symmetry))
+  Page.all.all(page => is_holding(page.file(folder), page.text_for(woven.field, symmetry, woven)))
 }
 
-pub fn has_any_page(folder: Path) -> Bool {
-  io.exists(drawing_file(folder)) or io.exists(guide_file(folder))
-}
+pub fn has_any_page(folder: Path) -> Bool { Page.all.any(page => io.exists(page.file(folder))) }
 
 // A file that can't be read is no use for inking either.
 fn is_holding(file: Path, text: Str) -> Bool {
@@ -139,21 +162,23 @@ fn is_holding(file: Path, text: Str) -> Bool {
 // Keeps changes that the user had no chance to save, and returns their file's name.
 pub fn rescue(folder: Path, unsaved: Plan) -> Text {
   io.make_folders(folder)
-  set_aside(folder, unsaved_stem, unsaved.text())
+  set_aside(folder, :unsaved_plan, unsaved.text())
 }
 
 // Writes a file under the first free name of STEM.txt, STEM-2.txt and so on, and returns that name.
-fn set_aside(folder: Path, stem: Str, contents: [u8]) -> Text {
+fn set_aside(folder: Path, aside: Aside, contents: [u8]) -> Text {
   var number = 0
   loop {
     number += 1
-    name = if number == 1 { "{stem}.txt" } else { "{stem}-{number}.txt" }
+    name = if number == 1 { "{aside.stem}.txt" } else { "{aside.stem}-{number}.txt" }
     io.save_new("{folder}/{name}", contents) catch io.Error { reason: :exists, .. } { continue }
     return name
   }
 }
 
-pub fn names_set_aside(folder: Path) -> List<Text> {
+// The names of the files that could be renamed and opened. A copy of a drawing or a guide can't be,
+// so it isn't among them.
+pub fn plans_set_aside(folder: Path) -> List<Text> {
   names = io.list_names(folder) catch io.Error { reason: :missing, .. } { return [] }
-  names.filter(name => name.starts_with(unsaved_stem) or name.starts_with(replaced_stem))
+  names.filter(name => Aside.all.any(aside => aside.is_plan and name.starts_with(aside.stem)))
 }

@@ -90,14 +90,14 @@ test "a plan that was damaged during the sitting is set aside as it is" {
   Fs.write_file("card/knot-plan.txt", damaged)
   expect save_card(field, plain(field)) == ["knot-replaced.txt"]
   expect io.read("card/knot-replaced.txt") == damaged
-  expect names_set_aside("card") == ["knot-replaced.txt"]
+  expect plans_set_aside("card") == ["knot-replaced.txt"]
 }
 
 test "nothing is set aside for the plan that was opened or is being saved, however it's spaced" {
   Fs.write_file("card/knot-plan.txt", "Knotwork plan\r\n. # #  \r\n\r\n")
   (pair, other) = (Field.border(2, 1, 1), Field.border(3, 3, 1))
   (current, known) = each((other, pair), (pair, other))
-  expect save_card(current, plain(known)).is_empty() and names_set_aside("card").is_empty()
+  expect save_card(current, plain(known)).is_empty() and plans_set_aside("card").is_empty()
 }
 
 test "a save gives up if another never finishes, and changes nothing" {
