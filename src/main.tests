@@ -358,7 +358,7 @@ test "a save keeps a copy of a drawing with a guest's name in it, and says where
   run_as_written()
   save_strand()
   first = add_name("Brother Anselm")
-  expect screen_after("s").contains("knot-drawing-old.txt")
+  expect screen_after("s").contains(" The drawing that was there is now in knot-drawing-old.txt.")
   expect io.read_text("knot/knot-drawing-old.txt") == first
   expect not io.read_text(drawing_file).contains("Anselm")
   expect not screen_after("sl s").contains("-old") and copy_names() == ["knot-drawing-old.txt"]

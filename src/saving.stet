@@ -1,4 +1,5 @@
 // The keys that save and quit, and the question in between.
+import system
 import extra/term_ui as ui
 import ./app { App }
 import ./storage { Kept }
@@ -7,7 +8,7 @@ pub fn handle_keys(edit state: App, folder: Path) {
   // It quits with unsaved changes only if it has just saved them, or was told not to.
   claim before ui.quit() {
     not (old state).has_unsaved_changes()
-      or save returned true
+      or save returned some(_)
       or any ui.is_pressed(key, _, _) returned true { key == :char('n') }
   }
 
@@ -23,7 +24,10 @@ fn quit_dialog(edit state: App, folder: Path) {
   ui.dialog("quit", "Save your changes?", () => {
     if ui.is_pressed(:char('y'), help: "save and quit") {
       state.is_confirming_quit = false
-      if save(edit state, folder, is_quitting: true) { ui.quit() }
+      if save(edit state, folder) is some(kept) {
+        print_after_screen(kept, folder)
+        ui.quit()
+      }
     }
 
     if ui.is_pressed(:char('n'), help: "just quit") { ui.quit() }
@@ -32,16 +36,16 @@ fn quit_dialog(edit state: App, folder: Path) {
   })
 }
 
-// Returns whether it worked, and tells the user too.
-fn save(edit state: App, folder: Path, is_quitting: Bool = false) -> Bool {
-  claim if result {
+// Returns the copies that it made, or none if it failed. Either way, a notice tells the user.
+fn save(edit state: App, folder: Path) -> List<Kept>? {
+  claim if result is not none {
     any storage.save(into, saved, symmetry, _, _) returned _ {
       into == folder and identical(saved, state.design.woven) and symmetry == state.symmetry()
     }
   }
 
   // Changes never count as saved after a save that failed.
-  claim if not result and (old state).has_unsaved_changes() { state.has_unsaved_changes() }
+  claim if result is none and (old state).has_unsaved_changes() { state.has_unsaved_changes() }
 
   var kept = List<Kept>()
   storage.save(
@@ -53,25 +57,23 @@ fn save(edit state: App, folder: Path, is_quitting: Bool = false) -> Bool {
   ) catch e {
     state.mark_save_failed()
     state.notice = "Couldn't save: {e}{lines_on(kept)}"
-    return false
+    return none
   }
 
   state.mark_saved()
   state.notice =
     "Saved the drawing, the inking guide and the plan in {folder.display()}{lines_on(kept)}"
 
-  // The screen is about to go, and no later start mentions a copy of the drawing or the guide.
-  if is_quitting {
-    for file in kept {
-      Log.line(
-        "knotwork: the {file.kind} that was there is now in {file.name}, in {folder.display()}"
-      )
-    }
+  kept
+}
+
+fn lines_on(kept: [Kept]) -> Text { kept.map(file => "\nThe {whereabouts(file)}.").join("") }
+
+// A notice goes with the screen, and no later start mentions a copy of the drawing or the guide.
+fn print_after_screen(kept: [Kept], folder: Path) {
+  for file in kept {
+    Log.line("knotwork: the {system.unquoted_line(whereabouts(file))}, in {folder.display()}")
   }
-
-  true
 }
 
-fn lines_on(kept: [Kept]) -> Text {
-  kept.map(file => "\nThe {file.kind} that was there is now in {file.name}.").join("")
-}
+fn whereabouts(file: Kept) -> Text { "{file.kind} that was there is now in {file.name}" }

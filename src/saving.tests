@@ -15,12 +15,15 @@ fn new_sitting() -> App {
   App.new(loaded.field, :no_color, loaded.symmetry)
 }
 
+// Returns whether it worked.
+fn try_save(edit state: App) -> Bool { save(edit state, "card") is not none }
+
 fn plan_of(state: App) -> Text { state.plan().text() }
 
 test "a save from a forgotten window doesn't destroy what another has saved" {
   var forgotten = new_sitting(), busy = new_sitting()
   for _ in 0..5 { busy.join() }
-  expect save(edit busy, "card") and save(edit forgotten, "card")
+  expect try_save(edit busy) and try_save(edit forgotten)
   expect io.read_text("card/knot-plan.txt") == plan_of(forgotten)
   expect io.read_text("card/knot-replaced.txt") == plan_of(busy)
   expect forgotten.notice.contains("knot-replaced.txt")
@@ -58,7 +61,7 @@ test "each sitting's last save is kept, whatever the others do" (deeds: List<(Wi
       }
     }
 
-    expect save(edit state, "card")
+    expect try_save(edit state)
     _ = owed.swap_remove(seen[window])
     seen[window] = plan_of(state)
     owed.add(seen[window])
@@ -75,7 +78,7 @@ test "sittings that save at once leave one knot's three files, and lose no plan"
 
   outcomes = simulate(only: [], () => tasks.map(sittings, sitting => {
     var state = copy sitting
-    save(edit state, "card")
+    try_save(edit state)
   }))
 
   expect outcomes.all(is_saved => is_saved)
@@ -89,7 +92,7 @@ test "a sitting that's alone sets nothing aside" {
   var state = new_sitting()
   for _ in 0..5 {
     state.join()
-    expect save(edit state, "card") and storage.plans_set_aside("card").is_empty()
+    expect try_save(edit state) and storage.plans_set_aside("card").is_empty()
   }
 }
 
@@ -157,7 +160,7 @@ test "a save copies just the drawing or guide that can't be made again, and name
   }
 
   irreplaceable = leave_files(leftovers, state, earlier)
-  expect save(edit state, "card")
+  expect try_save(edit state)
   for stem in stems[1..] {
     name = "{stem}-old{if has_copies { "-2" } else { "" }}.txt"
     if irreplaceable.get(stem) is some(contents) { expected["card/{name}"] = contents }
@@ -176,7 +179,7 @@ test "whatever fails in a save, it erases no drawing or guide that can't be made
   Disk.restart(0)
   simulate(() => sim.with_crashes(() => {
     var state = copy opened
-    _ = save(edit state, "card")
+    _ = try_save(edit state)
   }))
 
   Disk.restart(Sim.below(9))
@@ -190,7 +193,7 @@ test "sittings that save at once keep one copy of a drawing with a name in it" {
   irreplaceable = leave_files([:earlier, :added_to, :earlier], sittings[0], sittings[1])
   outcomes = simulate(only: [], () => tasks.map(sittings, sitting => {
     var state = copy sitting
-    save(edit state, "card")
+    try_save(edit state)
   }))
 
   expect outcomes.all(is_saved => is_saved)
@@ -209,7 +212,7 @@ test "a file that can't be copied stays as it is, and the save says why and name
   )
 
   Fs.denied.push(denied)
-  expect not save(edit state, "card")
+  expect not try_save(edit state)
   expect state.notice.contains(denied) and state.notice.contains("denied")
   expect state.notice.contains("is now in knot-drawing-old.txt") == is_drawing_kept
   drawing = if is_drawing_kept { "card/knot-drawing-old.txt" } else { "card/knot-drawing.txt" }
