@@ -4,8 +4,9 @@ import ./design { Design }
 import ./field { Field, Wall, is_rewalled }
 import ./flow { Flow }
 import ./grid { Point }
-import ./patch { Patch, leads }
+import ./patch { Patch }
 import ./plan { Plan }
+import ./revision { Revision, recenters, revises }
 import ./stretch {
   Axis, Stretch, field_grows, is_carried, is_recentered, is_stretched, loses_nothing,
   no_set_turns_odd, reverse_leads_back,
@@ -35,9 +36,6 @@ pub type App {
   past: List<Revision> = [],
   undone: List<Revision> = [],
 }
-
-// A stretch may move every wall, so as a patch it could be as large as the field.
-type Revision = patch(Patch) | stretch(Stretch)
 
 pub type Brush = painting | cutting
 
@@ -117,20 +115,6 @@ spec fn is_one_step(before: App, after: App) -> Bool {
   }
 }
 
-spec fn revises(revision: Revision, from: Field, to: Field) -> Bool {
-  match revision {
-    :patch(patch) => leads(patch, from, to)
-    :stretch(stretch) => is_stretched(stretch, from, to)
-  }
-}
-
-spec fn recenters(revision: Revision, from: Symmetry, to: Symmetry) -> Bool {
-  match revision {
-    :patch(_) => to == from
-    :stretch(stretch) => is_recentered(stretch, from, to)
-  }
-}
-
 // The cursor goes half a square at a time, or a whole one while a brush is down.
 pub fn App.move(edit self, right: Int, down: Int) {
   claim keeps_symmetry(old self, self) and is_one_step(old self, self)
@@ -165,7 +149,7 @@ fn App.apply_brush(edit self) {
   var changed = copy @field()
   @symmetry().set_paint(edit changed, square, is_painting)
   prove wrong.square() is some(twin) and changed.squares.has(twin) != @field().squares.has(twin)
-  @commit(@design.changed_to(Weave.of(changed)))
+  @commit_patch(Weave.of(changed))
 }
 
 // Scrolls just enough to show the cursor, if the screen reaches this far from its middle.
@@ -204,7 +188,7 @@ pub fn App.act(edit self) {
     :remove_wall => symmetry.set_wall(edit changed, @cursor, none)
   }
 
-  @commit(@design.changed_to(Weave.of(changed)))
+  @commit_patch(Weave.of(changed))
 }
 
 pub fn App.step_symmetry(edit self) {
@@ -228,7 +212,7 @@ pub fn App.make_symmetric(edit self) {
   }
 
   if @design.odd_sets.is_empty() { return }
-  @commit(@design.changed_to(Weave.of(@symmetry().copied(@field()))))
+  @commit_patch(Weave.of(@symmetry().copied(@field())))
 }
 
 // Repeats the column or row of the cursor's square, and those of its twins.
@@ -256,14 +240,20 @@ pub fn App.repeat_line(edit self, axis: Axis) {
     return
   }
 
-  stretch = Stretch(axis, square, @symmetry())
-  spec before = self
-  back = @revise(:stretch(stretch))
-  proof reverse_leads_back(stretch, before.field(), @field())
-  proof field_grows(stretch, square, before.symmetry(), before.field(), @field())
-  proof no_set_turns_odd(stretch, square, before.symmetry(), @symmetry(), before.field(), @field())
-  @past.push(back)
-  @undone.clear()
+  symmetry = @symmetry()
+  stretch = Stretch(axis, square, symmetry)
+  changed = stretch.applied_to(@field())
+  proof reverse_leads_back(stretch, @field(), changed)
+  proof field_grows(stretch, square, symmetry, @field(), changed)
+  proof no_set_turns_odd(
+    stretch,
+    square,
+    symmetry,
+    stretch.symmetry_after(symmetry),
+    @field(),
+    changed,
+  )
+  @commit(:stretch(stretch), Weave.of(changed))
 }
 
 // Takes the joining move under the cursor, and leaves its twins as they are. If there's none, it
@@ -279,7 +269,7 @@ pub fn App.join(edit self) {
   claim is_one_step(old self, self)
 
   joined = @design.joined_at(@cursor) else return @visit_hint(0)
-  @commit(joined)
+  @commit_patch(joined)
   if @design.twin_to_join(@cursor) is some(twin) { @cursor = twin }
 }
 
@@ -301,17 +291,11 @@ pub fn App.undo(edit self) {
     }
   }
 
-  claim if (old @past).last() is some(step) {
-    every before: Symmetry {
-      if recenters(step, (old self).symmetry(), before) { @symmetry() == before }
-    }
-  }
-
   claim if (old @past).last() is some(step) { recenters(step, (old self).symmetry(), @symmetry()) }
 
-  earlier = @past.pop() else return
-  later = @revise(earlier)
-  @undone.push(later)
+  back = @past.pop() else return
+  @revise(back, Weave.of(back.applied_to(@field())))
+  @undone.push(back.reversed())
 }
 
 pub fn App.redo(edit self) {
@@ -319,39 +303,36 @@ pub fn App.redo(edit self) {
     recenters(step, (old self).symmetry(), @symmetry())
   }
 
-  later = @undone.pop() else return
-  earlier = @revise(later)
-  @past.push(earlier)
+  forward = @undone.pop() else return
+  @revise(forward, Weave.of(forward.applied_to(@field())))
+  @past.push(forward.reversed())
 }
 
-// Returns the revision that leads back again.
-fn App.revise(edit self, revision: Revision) -> Revision {
-  match revision {
-    :patch(patch) => {
-      changed = patch.applied_to(@field())
-      back = Patch.between(changed, @field())
-      @display(@design.changed_to(Weave.of(changed)))
-      :patch(back)
-    }
-    :stretch(stretch) => {
-      @cursor = stretch.carried(@cursor)
-      @display(@design.stretched(stretch), stretch)
-      :stretch(stretch.reversed())
-    }
-  }
+// Makes a change that moves nothing, as one step.
+fn App.commit_patch(edit self, take woven: Weave) {
+  proved require woven.field != @field()
+  claim identical(@design.woven, old woven) and @symmetry() == (old self).symmetry()
+  claim is_one_step(old self, self)
+
+  @commit(:patch(Patch.between(@field(), woven.field)), woven)
 }
 
 // Makes a change that can be undone as one step.
-fn App.commit(edit self, take changed: Design) {
-  proved require changed.woven.field != @field() and changed.symmetry == @symmetry()
-  claim identical(@design.value, old changed) and is_one_step(old self, self)
+fn App.commit(edit self, revision: Revision, take woven: Weave) {
+  proved require woven.field != @field() and revises(revision.reversed(), woven.field, @field())
+  claim identical(@design.woven, old woven) and is_one_step(old self, self)
+  claim recenters(revision, (old self).symmetry(), @symmetry())
+  claim @cursor == revision.carried(old @cursor)
 
-  @past.push(:patch(Patch.between(changed.woven.field, @field())))
+  @revise(revision, woven)
+  @past.push(revision.reversed())
   @undone.clear()
-  @display(changed)
 }
 
-fn App.display(edit self, take changed: Design, stretch: Stretch? = none) {
-  @flow = Flow.between(@design.value, changed, @cursor, stretch)
+// Every change to the field comes through here. `woven` is the weave that the revision leads to.
+fn App.revise(edit self, revision: Revision, take woven: Weave) {
+  changed = @design.revised(revision, woven)
+  @cursor = revision.carried(@cursor)
+  @flow = Flow.toward(changed, @cursor, stitch => @design.ink_before(revision, stitch))
   @design = Frozen.of(changed)
 }

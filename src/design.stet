@@ -4,7 +4,7 @@ import ./field { Field, is_rewalled }
 import ./grid { Point, Stitch }
 import ./inks { Ink, are_distinct, carried_over }
 import ./joins { Join, is_complete, suggestions }
-import ./stretch { Stretch }
+import ./revision { Revision }
 import ./symmetry { Symmetry, is_symmetric }
 import ./weave { Weave }
 
@@ -25,32 +25,28 @@ pub type Design {
 pub fn Design.new(take start: Field, palette: ColorSupport, symmetry: Symmetry = :off) -> Design {
   woven = Weave.of(start)
   inks: List<Ink> = List.filled_by(woven.loops.size, ink => ink)
+  Design.of(woven, inks, palette, symmetry)
+}
+
+// `woven` is the weave of the field that the revision leads to.
+pub fn Design.revised(self, revision: Revision, take woven: Weave) -> Design {
+  inks = carried_over(woven, @palette, stitch => @ink_before(revision, stitch))
+  Design.of(woven, inks, @palette, revision.symmetry_after(@symmetry))
+}
+
+fn Design.of(
+  take woven: Weave,
+  take inks: List<Ink>,
+  palette: ColorSupport,
+  symmetry: Symmetry,
+) -> Design {
+  proved require inks.size == woven.loops.size and are_distinct(inks, palette)
+
   odd_sets = symmetry.odd_sets(woven.field)
   Design { inks, hints: suggestions(woven), woven, palette, symmetry, odd_sets }
 }
 
 pub fn Design.loop_count(self) -> Size { @woven.loops.size }
-
-pub fn Design.changed_to(self, take woven: Weave) -> Design {
-  inks = carried_over(@woven, @inks, woven, @palette)
-  odd_sets = @symmetry.odd_sets(woven.field)
-  Design {
-    inks,
-    hints: suggestions(woven),
-    woven,
-    palette: @palette,
-    symmetry: @symmetry,
-    odd_sets,
-  }
-}
-
-pub fn Design.stretched(self, stretch: Stretch) -> Design {
-  woven = Weave.of(stretch.applied_to(@woven.field))
-  symmetry = stretch.symmetry_after(@symmetry)
-  inks = carried_over(@woven, @inks, woven, @palette, stretch)
-  odd_sets = symmetry.odd_sets(woven.field)
-  Design { inks, hints: suggestions(woven), woven, palette: @palette, symmetry, odd_sets }
-}
 
 pub fn Design.set_symmetry(edit self, symmetry: Symmetry) {
   @symmetry = symmetry
@@ -59,15 +55,15 @@ pub fn Design.set_symmetry(edit self, symmetry: Symmetry) {
 
 pub fn Design.hint_at(self, at: Point) -> Join? { @hints.first_where(hint => hint.at() == at) }
 
-// Takes the joining move that's suggested at this junction.
-pub fn Design.joined_at(self, at: Point) -> Design? {
+// The weave after the joining move that's suggested at this junction.
+pub fn Design.joined_at(self, at: Point) -> Weave? {
   // Every hint can be taken, lowers the count by one, and changes just its own junction.
   claim (result is not none) == @hints.any(hint => hint.at() == at)
-  claim if result is some(joined) { joined.loop_count() == @loop_count() - 1 }
-  claim if result is some(joined) { is_rewalled(@woven.field, joined.woven.field, at) }
+  claim if result is some(joined) { joined.loops.size == @loop_count() - 1 }
+  claim if result is some(joined) { is_rewalled(@woven.field, joined.field, at) }
 
   hint = try @hint_at(at)
-  @changed_to(hint.applied_to(@woven))
+  hint.applied_to(@woven)
 }
 
 // The first twin that has a hint and differs from this junction.
@@ -78,4 +74,9 @@ pub fn Design.twin_to_join(self, at: Point) -> Point? {
 
 pub fn Design.ink_of(self, stitch: Stitch) -> Ink {
   @inks[@woven.loop_of(stitch) else panic("that stitch isn't painted")]
+}
+
+// The ink that a stitch of the revised design has in this one, or none if it's newly painted.
+pub fn Design.ink_before(self, revision: Revision, stitch: Stitch) -> Ink? {
+  @inks[try @woven.loop_of(revision.stitch_before(stitch))]
 }

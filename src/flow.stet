@@ -3,7 +3,6 @@
 import ./design { Design }
 import ./grid { Point, Stitch }
 import ./inks { Ink }
-import ./stretch { Stretch, stitch_before }
 
 const frame_count = 20
 
@@ -14,12 +13,7 @@ pub type Flow { stitches: Frozen<Map<Stitch, Lingering>>, frame: Int = 0 }
 
 pub fn Flow.still() -> Flow { Flow { stitches: Frozen.of(Map<Stitch, Lingering>()) } }
 
-pub fn Flow.between(
-  before: Design,
-  after: Design,
-  source: Point,
-  stretch: Stretch? = none,
-) -> Flow {
+pub fn Flow.toward(after: Design, source: Point, ink_before: fn(Stitch) -> Ink?) -> Flow {
   var stitches = Map<Stitch, Lingering>()
   for index, route in after.woven.loops {
     distances = route.map(step => step.end().distance_to(source))
@@ -29,9 +23,7 @@ pub fn Flow.between(
     starts = List.filled_by(route.size, at => at).filter(at => distances[at] == nearest)
     (first, last) = (starts[0], starts[starts.size - 1])
     for position, step in route {
-      earlier = stitch_before(step.stitch, stretch)
-      if not before.woven.field.squares.has(earlier.square) { continue }
-      ink = before.ink_of(earlier)
+      ink = ink_before(step.stitch) else continue
       if ink == after.inks[index] { continue }
       gap = min(gap_around(route.size, position, first), gap_around(route.size, position, last))
       until = gap * 2 * frame_count / route.size

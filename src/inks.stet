@@ -1,7 +1,7 @@
 // Gives each loop its own ink, and each ink its own color.
 import colors { ColorSupport }
 import extra/tui { Color }
-import ./stretch { Stretch, stitch_before }
+import ./grid { Stitch }
 import ./weave { Weave }
 
 pub type Ink = Size
@@ -83,30 +83,27 @@ pub spec fn are_distinct(inks: [Ink], palette: ColorSupport) -> Bool {
 // Chooses an ink for each loop after a change, so that colors change as little as they can. Longer
 // loops choose first, and each asks for an ink that some part of it had before.
 pub fn carried_over(
-  before: Weave,
-  old_inks: [Ink],
   after: Weave,
   palette: ColorSupport,
-  stretch: Stretch? = none,
+  ink_before: fn(Stitch) -> Ink?,
 ) -> List<Ink> {
-  require old_inks.size == before.loops.size
   claim result.size == after.loops.size and are_distinct(result, palette)
 
-  // An ink that's left from when the colors had run out may look just like a lower one.
   has_enough_colors = after.loops.size <= color_count(palette)
-  reusable = old_inks.map(ink => if has_enough_colors { ink % color_count(palette) } else { ink })
-
   var kept = Map<Size, Ink>(), taken = Set<Ink>()
   indexes = List.filled_by(after.loops.size, index => index)
   for index in indexes.sorted_by(index => -after.loops[index].size) {
     invariant is_one_to_one(kept)
     invariant every i, ink in kept {
-      i < after.loops.size and taken.has(ink) and reusable.has(ink)
+      i < after.loops.size
+        and taken.has(ink)
+        and (ink < color_count(palette) or not has_enough_colors)
     }
 
+    // An ink that's left from when the colors had run out may look just like a lower one.
     had = after.loops[index]
-      .filter_map(step => before.loop_of(stitch_before(step.stitch, stretch)))
-      .map(i => reusable[i])
+      .filter_map(step => ink_before(step.stitch))
+      .map(ink => if has_enough_colors { ink % color_count(palette) } else { ink })
     if had.first_where(ink => not taken.has(ink)) is some(ink) {
       kept[index] = ink
       taken.add(ink)

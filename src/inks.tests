@@ -3,6 +3,10 @@ import ./samples { Change, field_after }
 
 fn woven(row: Str) -> Weave { Weave.of(plan.parse("Knotwork plan\n{row}").field) }
 
+fn inks_after(before: Weave, old_inks: [Ink], after: Weave, palette: ColorSupport) -> List<Ink> {
+  carried_over(after, palette, stitch => before.loop_of(stitch).map(index => old_inks[index]))
+}
+
 test "no two inks share a color" {
   expect color_count(:true_color) == 512_000
   expect Set.of(List.filled_by(512_000, ink => color(ink, :true_color))).size == 512_000
@@ -34,20 +38,20 @@ test "with 256 colors, no shadow looks like any lit ribbon" {
 }
 
 test "a loop that a change leaves alone keeps its ink" {
-  expect carried_over(woven("#|#|#"), [0, 1, 2], woven("# #|#"), :true_color) == [0, 2]
+  expect inks_after(woven("#|#|#"), [0, 1, 2], woven("# #|#"), :true_color) == [0, 2]
 }
 
 test "when a loop is split, its longer part keeps the ink" {
-  expect carried_over(woven("# # #"), [0], woven("#|# #"), :true_color) == [1, 0]
+  expect inks_after(woven("# # #"), [0], woven("#|# #"), :true_color) == [1, 0]
 }
 
 test "a loop keeps its color when the colors stop repeating" {
-  expect carried_over(woven("#|# #|#"), [1, 13, 17], woven("#|# #|#"), :ansi16) == [0, 1, 5]
-  expect carried_over(woven("#|# #|#"), [1, 13, 17], woven("#|# #|#"), :ansi256) == [1, 13, 17]
+  expect inks_after(woven("#|# #|#"), [1, 13, 17], woven("#|# #|#"), :ansi16) == [0, 1, 5]
+  expect inks_after(woven("#|# #|#"), [1, 13, 17], woven("#|# #|#"), :ansi256) == [1, 13, 17]
 }
 
 test "no two loops share an ink" (first: List<Change>, second: List<Change>) {
   (before, after) = (Weave.of(field_after(first)), Weave.of(field_after(first + second)))
-  chosen = carried_over(before, List.filled_by(before.loops.size, ink => ink), after, :true_color)
+  chosen = inks_after(before, List.filled_by(before.loops.size, ink => ink), after, :true_color)
   expect Set.of(chosen).size == after.loops.size
 }

@@ -5,6 +5,7 @@ import ./grid { Point, Square }
 pub type Patch {
   cut: Set<Square>,
   painted: Set<Square>,
+  // A wall that's turned is in both of these.
   cleared: Map<Point, Wall>,
   placed: Map<Point, Wall>,
 }
@@ -16,9 +17,9 @@ pub spec fn leads(patch: Patch, from: Field, to: Field) -> Bool {
       and patch.painted.has(square) == (to.squares.has(square) and not from.squares.has(square))
   })
     and every at: Point {
-      patch.cleared.has(at) == (from.walls.has(at) and not to.walls.has(at))
-        and patch.placed.get(at)
-          == if from.walls.get(at) == to.walls.get(at) { none } else { to.walls.get(at) }
+      is_same = from.walls.get(at) == to.walls.get(at)
+      patch.cleared.get(at) == (if is_same { none } else { from.walls.get(at) })
+        and patch.placed.get(at) == (if is_same { none } else { to.walls.get(at) })
     }
 }
 
@@ -28,9 +29,13 @@ pub fn Patch.between(from: Field, to: Field) -> Patch {
   Patch {
     cut: from.squares.filter(square => not to.squares.has(square)),
     painted: to.squares.filter(square => not from.squares.has(square)),
-    cleared: from.walls.filter((at, _) => not to.walls.has(at)),
+    cleared: from.walls.filter((at, wall) => to.walls.get(at) != wall),
     placed: to.walls.filter((at, wall) => from.walls.get(at) != wall),
   }
+}
+
+pub fn Patch.reversed(self) -> Patch {
+  Patch { cut: @painted, painted: @cut, cleared: @placed, placed: @cleared }
 }
 
 // `from` is the field that this patch starts from.

@@ -182,10 +182,9 @@ pub fn Stretch.symmetry_after(self, symmetry: Symmetry) -> Symmetry {
   }
 }
 
-// Where a stitch was before a change, which moved it only if that was a stretch.
-pub fn stitch_before(stitch: Stitch, stretch: Stretch?) -> Stitch {
-  back = stretch?.reversed() else return stitch
-  Stitch { ..stitch, square: square_around(back.carried(stitch.square.center())) }
+// A stitch of a copy comes from the old square.
+pub fn Stretch.stitch_before(self, stitch: Stitch) -> Stitch {
+  Stitch { ..stitch, square: square_around(@reversed().carried(stitch.square.center())) }
 }
 
 fn square_around(center: Point) -> Square {
