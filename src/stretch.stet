@@ -9,6 +9,11 @@ import ./field { Field, Wall, has_center }
 import ./grid { Point, Square, Stitch }
 import ./symmetry { Symmetry, has_paint, is_symmetric }
 
+// Points count half squares. So a line's far side is one past its center, and the center of the
+// next line is two past it.
+const half_line = 1
+const whole_line = 2
+
 // A line is a column of squares if the design gets wider, or a row if it gets deeper.
 pub table Axis | line_name: Str {
   wider        | "column"
@@ -81,14 +86,21 @@ pub fn Stretch.new(axis: Axis, square: Square, symmetry: Symmetry) -> Stretch {
 
 pub fn Stretch.reversed(self) -> Stretch { Stretch { ..self, is_reversed: not @is_reversed } }
 
+fn Stretch.has_two_lines(self) -> Bool { @first != @last }
+
+// Where the second of two lines is with the copies, since the first one's copy pushes it along.
+fn Stretch.last_with_copies(self) -> Int { @last + whole_line }
+
 // Where a place in the pattern goes. One on a repeated line stays with the old squares, and one on
 // a copy that's taken away goes back to them.
 pub fn Stretch.carried(self, at: Point) -> Point {
   claim is_carried(self, at, result)
 
-  (stride, last) = if @is_reversed { (-2, @last + 2) } else { (2, @last) }
+  // It moves by a line for each repeated line that it's past.
+  stride = if @is_reversed { -whole_line } else { whole_line }
+  last = if @is_reversed { @last_with_copies() } else { @last }
   for_first = if @axis.of(at) > @first { stride } else { 0 }
-  for_last = if @first != @last and @axis.of(at) > last { stride } else { 0 }
+  for_last = if @has_two_lines() and @axis.of(at) > last { stride } else { 0 }
   @axis.moved(at, for_first + for_last)
 }
 
@@ -96,7 +108,9 @@ pub fn Stretch.carried(self, at: Point) -> Point {
 fn Stretch.source(self, at: Point) -> Point? {
   claim every origin: Point { (result == origin) == comes_from(self, at, origin) }
 
-  is_seam = @axis.of(at) == @first + 1 or (@first != @last and @axis.of(at) == @last + 3)
+  // A seam is on the far side of each repeated line.
+  is_seam = @axis.of(at) == @first + half_line
+    or (@has_two_lines() and @axis.of(at) == @last_with_copies() + half_line)
   if is_seam and not @is_reversed { none } else { @reversed().carried(at) }
 }
 
@@ -105,7 +119,7 @@ fn Stretch.targets(self, at: Point) -> List<Point> {
   claim every target: Point { result.has(target) == comes_from(self, target, at) }
 
   carried = @carried(at)
-  [carried, @axis.moved(carried, 2)].filter(target => @source(target) == at)
+  [carried, @axis.moved(carried, whole_line)].filter(target => @source(target) == at)
 }
 
 pub fn Stretch.applied_to(self, from: Field) -> Field {
@@ -172,8 +186,8 @@ pub fn Stretch.symmetry_after(self, symmetry: Symmetry) -> Symmetry {
     if is_recentered(self, symmetry, to) { result == to }
   }
 
-  line_count = if @first == @last { 1 } else { 2 }
-  distance = if @is_reversed { -line_count } else { line_count }
+  line_count = if @has_two_lines() { 2 } else { 1 }
+  distance = half_line * (if @is_reversed { -line_count } else { line_count })
   match symmetry {
     :off => :off
     :mirror(middle) => :mirror(@axis.moved(middle, distance))
