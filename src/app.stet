@@ -3,7 +3,7 @@ import colors { ColorSupport }
 import ./design { Design }
 import ./field { Field, Wall, is_rewalled }
 import ./flow { Flow }
-import ./grid { Point }
+import ./grid { Point, Square }
 import ./patch { Patch }
 import ./plan { Plan }
 import ./revision { Revision, recenters, revises }
@@ -12,21 +12,19 @@ import ./stretch {
   no_set_turns_odd, reverse_leads_back,
 }
 import ./symmetry { Symmetry, is_symmetric }
+import ./viewport { Margin, Viewport }
 import ./weave { Weave }
 
 pub type App {
   pub readonly design: Frozen<Design>,
   pub readonly cursor: Point,
-  // The Point that's in the middle of the screen.
-  pub readonly middle: Point,
+  pub viewport: Viewport,
   // A brush that's down acts on each square that the cursor comes to, and on its twins.
   pub readonly brush: Brush? = none,
   pub flow: Flow = Flow.still(),
   pub is_zoomed_out: Bool = false,
   pub shows_marks: Bool = true,
   pub shows_help: Bool = false,
-  // Until the first key, all of the cursor's square is kept in view, and not just the cursor.
-  pub shows_whole_square: Bool = false,
   // A message that stays until the next key.
   pub notice: Text = "",
   pub is_confirming_quit: Bool = false,
@@ -61,18 +59,31 @@ pub fn App.new(take start: Field, palette: ColorSupport, symmetry: Symmetry = :o
       }
   }
 
-  middle = start.middle() else Point { x: 1, y: 1 }
   opened = Design.new(start, palette, symmetry)
-  first_square = if opened.hints.is_empty() { start.first_square() } else { none }
-  cursor = opened.hints.first()?.at() else first_square?.center() else middle
-  saved = Frozen.of(Plan { field: start, symmetry })
+  (cursor, margin) = opening_place(opened)
   App {
-    saved,
-    design: Frozen.of(opened),
     cursor,
-    middle,
-    shows_whole_square: first_square is not none,
+    viewport: Viewport { scroll: start.center_of_paint() else cursor, margin },
+    design: Frozen.of(opened),
+    saved: Frozen.of(Plan { field: start, symmetry }),
   }
+}
+
+// Where the cursor starts, and the room that's kept around it until the first key.
+fn opening_place(design: Design) -> (Point, Margin) {
+  if design.hints.first() is some(hint) { return (hint.at(), :cursor_only) }
+
+  // An empty sheet is the same everywhere, so any square will do, for Space to paint.
+  square = design.woven.field.first_square() else Square { column: 0, row: 0 }
+
+  // All of the square is shown, so that a large finished frame opens with some ribbon in view.
+  (square.center(), :whole_square)
+}
+
+// A notice, and the margin that a design opens with, last only until a key is pressed.
+pub fn App.begin_key(edit self) {
+  @notice.clear()
+  @viewport.margin = :cursor_only
 }
 
 pub fn App.field(self) -> read Field { @design.woven.field }
@@ -150,14 +161,6 @@ fn App.apply_brush(edit self) {
   @symmetry().set_paint(edit changed, square, is_painting)
   prove wrong.square() is some(twin) and changed.squares.has(twin) != @field().squares.has(twin)
   @commit_patch(Weave.of(changed))
-}
-
-// Scrolls just enough to show the cursor, if the screen reaches this far from its middle.
-pub fn App.keep_cursor_in_view(edit self, across: Size, down: Size) {
-  @middle = Point {
-    x: @middle.x.clamp(@cursor.x - across, @cursor.x + across),
-    y: @middle.y.clamp(@cursor.y - down, @cursor.y + down),
-  }
 }
 
 pub fn App.action(self) -> Action? {

@@ -17,30 +17,24 @@ pub table Zoom | point_columns: Int | point_rows: Int {
 const braille_dots = [(0, 0), (0, 1), (0, 2), (1, 0), (1, 1), (1, 2), (0, 3), (1, 3)]
 const blank_braille = 0x2800
 
-// `middle` is the Point that's in the middle of the frame.
+// `scroll` is the Point that's drawn halfway across the frame and halfway down.
 pub data Board {
   design: read Design,
-  middle: Point,
+  scroll: Point,
   zoom: Zoom = :close,
   flow: Flow = Flow.still(),
 }
 
-// How many Points a frame of this size shows on each side of its middle, across and down.
+// How many Points a frame of this size shows on each side of `scroll`, across and down.
 pub fn Zoom.reach(self, columns: Size, rows: Size) -> (Size, Size) {
   (max(columns / 2 - 1, 0) / @point_columns, max(rows - 1, 0) / 2 / @point_rows)
-}
-
-// The same, for Points that have room for a whole square of ribbon around them. Up close, that's
-// two more columns on each side, and one more row.
-pub fn Zoom.square_reach(self, columns: Size, rows: Size) -> (Size, Size) {
-  @reach(max(columns - 4, 0), max(rows - 2, 0))
 }
 
 pub fn Board.draw_ribbon(self, edit frame: Frame) {
   (cell_width, cell_height) = (point_pixels / @zoom.point_columns, point_pixels / @zoom.point_rows)
   window = Window {
-    left: @middle.x * point_pixels - frame.columns / 2 * cell_width,
-    top: @middle.y * point_pixels - frame.rows / 2 * cell_height - cell_height / 2,
+    left: @scroll.x * point_pixels - frame.columns / 2 * cell_width,
+    top: @scroll.y * point_pixels - frame.rows / 2 * cell_height - cell_height / 2,
     width: frame.columns * cell_width,
     height: frame.rows * cell_height,
   }
@@ -105,7 +99,7 @@ pub fn Board.draw_marks(self, edit frame: Frame) {
   (across, down) = @zoom.reach(frame.columns, frame.rows)
   for y in -down - 1..=down + 1 {
     for x in -across - 1..=across + 1 {
-      at = @middle.moved(x, y)
+      at = @scroll.moved(x, y)
       (column, row) = @position(frame, at)
       if at.is_center() and not field.is_painted(at) {
         frame.put(column, row, "··", Style { dim: true })
@@ -133,7 +127,7 @@ fn Board.hint_style(self, hint: Join) -> Style {
 }
 
 // Puts ( ) around each of the cursor's twins, and ┏ ┛ at the corners of each place of an odd set.
-// No two of these share a character, and none covers a hint or the middle of a wall.
+// No two of these share a character, and none covers a hint or the center of a wall.
 pub fn Board.draw_symmetry(self, edit frame: Frame, cursor: Point) {
   style = Style { bold: true }
   for twin in @design.symmetry.twins_of(cursor) {
@@ -159,6 +153,6 @@ pub fn Board.draw_cursor(self, edit frame: Frame, at: Point) {
 
 // A Point covers two characters side by side. This is the column and row of the left one.
 fn Board.position(self, frame: Frame, at: Point) -> (Int, Int) {
-  column = frame.columns / 2 - 1 + (at.x - @middle.x) * @zoom.point_columns
-  (column, frame.rows / 2 + (at.y - @middle.y) * @zoom.point_rows)
+  column = frame.columns / 2 - 1 + (at.x - @scroll.x) * @zoom.point_columns
+  (column, frame.rows / 2 + (at.y - @scroll.y) * @zoom.point_rows)
 }

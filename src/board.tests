@@ -13,13 +13,13 @@ fn trimmed(text: Str) -> List<Text> { text.trim_end().lines().map(line => copy l
 test "without color, the screen is the saved drawing" {
   knot = design_of("# #\n\n#-#")
   var frame = Frame.new((14, 7))
-  Board { design: knot, middle: Point { x: 2, y: 2 } }.draw_ribbon(edit frame)
+  Board { design: knot, scroll: Point { x: 2, y: 2 } }.draw_ribbon(edit frame)
   expect trimmed(frame.text()) == trimmed(picture.drawing(knot.woven.field))
 }
 
 test "walls, hints and the cursor are drawn between the ribbons" {
   knot = design_of("#|#-# .")
-  board = Board { design: knot, middle: Point { x: 4, y: 1 } }
+  board = Board { design: knot, scroll: Point { x: 4, y: 1 } }
   var frame = Frame.new((30, 3))
   board.draw_ribbon(edit frame)
   board.draw_marks(edit frame)
@@ -34,7 +34,7 @@ test "walls, hints and the cursor are drawn between the ribbons" {
 
 test "every pixel is shown in its own loop's color" (changes: List<Change>) {
   knot = Design.new(field_after(changes), :true_color)
-  board = Board { design: knot, middle: Point { x: 0, y: 0 } }
+  board = Board { design: knot, scroll: Point { x: 0, y: 0 } }
   pixels = Picture.of(knot.woven.field, Window { left: 0, top: -1, width: 40, height: 40 })
   for y in 0..40 {
     for x in 0..40 {
@@ -56,7 +56,7 @@ test "every pixel is shown in its own loop's color" (changes: List<Change>) {
 test "from afar, a ring is drawn in dots" {
   knot = design_of("#")
   var frame = Frame.new((4, 3))
-  Board { design: knot, middle: Point { x: 1, y: 1 }, zoom: :far }.draw_ribbon(edit frame)
+  Board { design: knot, scroll: Point { x: 1, y: 1 }, zoom: :far }.draw_ribbon(edit frame)
   expect trimmed(frame.text()) == ["⢀⣀⣀⡀", "⢸⣏⣹⡇", "⠈⠉⠉⠁"]
 }
 
@@ -72,7 +72,7 @@ test "every hint, wall and empty square in view has its mark, and nothing else d
 ) {
   field = field_after(changes)
   knot = Design.new(field, :true_color)
-  board = Board { design: knot, middle: Point { x: 5 + right, y: 5 + down } }
+  board = Board { design: knot, scroll: Point { x: 5 + right, y: 5 + down } }
   var frame = Frame.new(cramped)
   board.draw_ribbon(edit frame)
   ribbon = cells_of(frame)
@@ -131,7 +131,7 @@ test "near or far, each character shows its pixels, in the color of the loop tha
 ) {
   knot = Design.new(field_after(changes), palette)
   var frame = Frame.new(cramped)
-  Board { design: knot, middle: Point { x: 5 + right, y: 5 + down }, zoom }.draw_ribbon(edit frame)
+  Board { design: knot, scroll: Point { x: 5 + right, y: 5 + down }, zoom }.draw_ribbon(edit frame)
 
   (width, height, left, top) = if zoom is :close { (1, 2, 2, 1) } else { (2, 4, -16, -18) }
   pixels = Picture.of(knot.woven.field, Window {
@@ -174,7 +174,7 @@ test "each twin and odd place in view has its mark, and the walls and hints can 
   (field, symmetry) = (field_after(changes), sample.symmetry())
   knot = Design.new(field, :no_color, symmetry)
   cursor = Point { x: 5 + right, y: 5 + down }
-  board = Board { design: knot, middle: cursor }
+  board = Board { design: knot, scroll: cursor }
   var frame = Frame.new(cramped)
   board.draw_ribbon(edit frame)
   board.draw_marks(edit frame)

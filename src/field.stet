@@ -77,8 +77,8 @@ pub fn Field.corners(self) -> (Point, Point)? {
   (first.moved(-1, -1), last.moved(1, 1))
 }
 
-// The middle of the smallest rectangle around the paint.
-pub fn Field.middle(self) -> Point? {
+// The center of the smallest rectangle around the paint.
+pub fn Field.center_of_paint(self) -> Point? {
   (first, last) = try @corners()
   Point { x: (first.x + last.x) / 2, y: (first.y + last.y) / 2 }
 }

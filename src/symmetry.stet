@@ -23,10 +23,11 @@ pub fn Symmetry.middle(self) -> Point? {
   }
 }
 
-// The middle is chosen on leaving off, so this returns none then if nothing is painted.
+// On leaving off, the middle is put at the center of the paint, so this returns none then if
+// nothing is painted.
 pub fn Symmetry.next(self, field: Field) -> Symmetry? {
   match self {
-    :off => :mirror(try field.middle())
+    :off => :mirror(try field.center_of_paint())
     :mirror(middle) => :four_way(middle)
     :four_way(middle) => :half_turn(middle)
     :half_turn(_) => :off

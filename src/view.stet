@@ -55,8 +55,7 @@ pub fn show(edit state: App) {
 
 fn handle_keys(edit state: App) {
   ui.intercept_keys(_ => {
-    state.notice.clear()
-    state.shows_whole_square = false
+    state.begin_key()
     false
   })
 
@@ -139,18 +138,16 @@ fn knot(edit state: App) {
   zoom: Zoom = if state.is_zoomed_out { :far } else { :close }
   ui.with_size((columns, rows) => {
     // The size is zero until the screen has been laid out.
-    if columns > 0 and rows > 0 {
-      (across, down) = if state.shows_whole_square {
-        zoom.square_reach(columns, rows)
-      } else {
-        zoom.reach(columns, rows)
-      }
-
-      state.keep_cursor_in_view(across, down)
-    }
+    if columns > 0 and rows > 0 { state.viewport.follow(state.cursor, zoom, columns, rows) }
 
     ui.canvas((edit frame) => {
-      shown = Board { design: state.design.value, middle: state.middle, zoom, flow: state.flow }
+      shown = Board {
+        design: state.design.value,
+        scroll: state.viewport.scroll,
+        zoom,
+        flow: state.flow,
+      }
+
       shown.draw_ribbon(edit frame)
       if are_marks_visible(state) {
         shown.draw_marks(edit frame)
