@@ -1,24 +1,19 @@
 import colors { ColorSupport }
-import ./plan
 import ./reading { Cell, cells_of }
-import ./samples { Change, field_after }
+import ./samples { Change, field_after, field_of }
 import ./twins { SampleSymmetry, plain_odd_sets, plain_set, sheet_of }
-
-fn design_of(rows: Str) -> Design {
-  Design.new(plan.parse("Knotwork plan\n{rows}").field, :no_color)
-}
 
 fn trimmed(text: Str) -> List<Text> { text.trim_end().lines().map(line => copy line.trim_end()) }
 
 test "without color, the screen is the saved drawing" {
-  knot = design_of("# #\n\n#-#")
+  knot = Design.new(field_of("# #\n\n#-#"), :no_color)
   var frame = Frame.new((14, 7))
   Board { design: knot, scroll: Point { x: 2, y: 2 } }.draw_ribbon(edit frame)
   expect trimmed(frame.text()) == trimmed(picture.drawing(knot.woven.field))
 }
 
 test "walls, hints and the cursor are drawn between the ribbons" {
-  knot = design_of("#|#-# .")
+  knot = Design.new(field_of("#|#-# ."), :no_color)
   board = Board { design: knot, scroll: Point { x: 4, y: 1 } }
   var frame = Frame.new((30, 3))
   board.draw_ribbon(edit frame)
@@ -54,7 +49,7 @@ test "every pixel is shown in its own loop's color" (changes: List<Change>) {
 }
 
 test "from afar, a ring is drawn in dots" {
-  knot = design_of("#")
+  knot = Design.new(field_of("#"), :no_color)
   var frame = Frame.new((4, 3))
   Board { design: knot, scroll: Point { x: 1, y: 1 }, zoom: :far }.draw_ribbon(edit frame)
   expect trimmed(frame.text()) == ["⢀⣀⣀⡀", "⢸⣏⣹⡇", "⠈⠉⠉⠁"]

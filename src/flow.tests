@@ -1,10 +1,10 @@
 import ./patch { Patch }
-import ./plan
 import ./revision { Revision }
+import ./samples { field_of }
 
 test "a color spreads from the join until it fills the loop" {
   wall = Point { x: 8, y: 1 }
-  before = Design.new(plan.parse("Knotwork plan\n# # # #|# # #").field, :true_color)
+  before = Design.new(field_of("# # # #|# # #"), :true_color)
   joined = before.joined_at(wall) else panic("no hint")
   revision: Revision = :patch(Patch.between(before.woven.field, joined.field))
   after = before.revised(revision, joined)

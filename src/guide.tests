@@ -1,7 +1,6 @@
 import ./picture
-import ./plan
 import ./reading { inked_pixels, top_left }
-import ./samples { Change, card, field_after }
+import ./samples { Change, card, field_after, field_of }
 import ./twins { SampleSymmetry, plain_odd_sets, sheet_of }
 
 expect [0, 25, 26, 701, 702].map(index => column_name(index)) == ["A", "Z", "AA", "ZZ", "AAA"]
@@ -19,7 +18,7 @@ test "the chart shows dots, walls, edges and crossings" {
     4  |  o  |
     5  o --- o
     """
-  expect write(Weave.of(plan.parse("Knotwork plan\n# #-#\n\n#\n").field), :off).contains(expected)
+  expect write(Weave.of(field_of("# #-#\n\n#")), :off).contains(expected)
 }
 
 test "the route of a figure of eight" {

@@ -1,10 +1,9 @@
-import ./plan
-import ./samples { Change, field_after }
+import ./field { Field }
+import ./samples { Change, field_after, field_of }
 
-fn woven(row: Str) -> Weave { Weave.of(plan.parse("Knotwork plan\n{row}").field) }
-
-fn inks_after(before: Weave, old_inks: [Ink], after: Weave, palette: ColorSupport) -> List<Ink> {
-  carried_over(after, palette, stitch => before.loop_of(stitch).map(index => old_inks[index]))
+fn inks_after(before: Field, old_inks: [Ink], after: Field, palette: ColorSupport) -> List<Ink> {
+  woven = Weave.of(before)
+  carried_over(Weave.of(after), palette, stitch => woven.loop_of(stitch).map(at => old_inks[at]))
 }
 
 test "no two inks share a color" {
@@ -38,20 +37,20 @@ test "with 256 colors, no shadow looks like any lit ribbon" {
 }
 
 test "a loop that a change leaves alone keeps its ink" {
-  expect inks_after(woven("#|#|#"), [0, 1, 2], woven("# #|#"), :true_color) == [0, 2]
+  expect inks_after(field_of("#|#|#"), [0, 1, 2], field_of("# #|#"), :true_color) == [0, 2]
 }
 
 test "when a loop is split, its longer part keeps the ink" {
-  expect inks_after(woven("# # #"), [0], woven("#|# #"), :true_color) == [1, 0]
+  expect inks_after(field_of("# # #"), [0], field_of("#|# #"), :true_color) == [1, 0]
 }
 
 test "a loop keeps its color when the colors stop repeating" {
-  expect inks_after(woven("#|# #|#"), [1, 13, 17], woven("#|# #|#"), :ansi16) == [0, 1, 5]
-  expect inks_after(woven("#|# #|#"), [1, 13, 17], woven("#|# #|#"), :ansi256) == [1, 13, 17]
+  expect inks_after(field_of("#|# #|#"), [1, 13, 17], field_of("#|# #|#"), :ansi16) == [0, 1, 5]
+  expect inks_after(field_of("#|# #|#"), [1, 13, 17], field_of("#|# #|#"), :ansi256) == [1, 13, 17]
 }
 
 test "no two loops share an ink" (first: List<Change>, second: List<Change>) {
-  (before, after) = (Weave.of(field_after(first)), Weave.of(field_after(first + second)))
-  chosen = inks_after(before, List.filled_by(before.loops.size, ink => ink), after, :true_color)
-  expect Set.of(chosen).size == after.loops.size
+  (before, after) = (field_after(first), field_after(first + second))
+  old_inks: List<Ink> = List.filled_by(Weave.of(before).loops.size, ink => ink)
+  expect Set.of(inks_after(before, old_inks, after, :true_color)).size == Weave.of(after).loops.size
 }

@@ -5,11 +5,9 @@ import sockets { FakeSignals }
 import system { FakeDisk, FakeEnv, FakeLog, FakeStdin, FakeStdout }
 import unix { FakeTerminal }
 import extra/tui
+import ./folders { files_for, save_in }
 import ./grid { Point }
-import ./guide
-import ./picture
 import ./samples { first_plan_with_wall }
-import ./weave { Weave }
 
 with Env = FakeEnv.new(),
   Fs, Disk, FileInfo, FileControl = FakeDisk.new(),
@@ -191,23 +189,16 @@ test "once a rescue is renamed into place, it says that the guide is for another
 
 fn expect_warning_unless_files_agree() {
   opened = open("knot")
-  drawing = Fs.files.get("knot/knot-drawing.txt")?.utf8()
-  inking = Fs.files.get("knot/knot-guide.txt")?.utf8()
-  do_agree = drawing == picture.drawing(opened.field())
-    and inking == guide.write(opened.design.woven, opened.symmetry())
+  pages = files_for(opened.plan()).filter((name, _) => name != "knot-plan.txt")
+  do_agree = pages.all((name, text) => Fs.files.get("knot/{name}")?.utf8() == text)
   expect opened.notice.contains("s saves") == not do_agree
-}
-
-fn save_plan(text: Str, known: Plan?) {
-  var kept = List<storage.Kept>()
-  storage.save("knot", Weave.of(plan.parse(text).field), :off, known, edit kept)
 }
 
 test "wherever a save is cut off, the next start warns unless the three files agree" {
   earlier = plan.parse(figure_of_eight)
-  save_plan(figure_of_eight, none)
+  _ = save_in("knot", earlier, none)
   simulate(() => sim.with_crashes(() => {
-    save_plan(two_rings, earlier) catch _ {}
+    _ = save_in("knot", plan.parse(two_rings), earlier) catch _ { [] }
   }))
 
   Disk.restart(Sim.below(9))
@@ -215,7 +206,7 @@ test "wherever a save is cut off, the next start warns unless the three files ag
 }
 
 test "so it does if a file is changed or removed, and it still mentions a rescue" {
-  save_plan(figure_of_eight, none)
+  _ = save_in("knot", plan.parse(figure_of_eight), none)
   _ = storage.rescue("knot", plan.parse(two_rings))
   (name, contents) = each(
     ("plan", some(two_rings)),

@@ -1,5 +1,4 @@
-import ./plan
-import ./samples { Change, field_after }
+import ./samples { Change, field_after, field_of }
 
 test "a patch turns any field into any other, and its reverse turns it back" (
   first: List<Change>,
@@ -11,6 +10,6 @@ test "a patch turns any field into any other, and its reverse turns it back" (
 }
 
 test "two squares come back together with the wall between them" {
-  pair = plan.parse("Knotwork plan\n#|#\n").field
+  pair = field_of("#|#")
   expect Patch.between(Field.new(), pair).applied_to(Field.new()) == pair
 }

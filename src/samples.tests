@@ -2,6 +2,7 @@
 import random
 import ./field { Field, Wall }
 import ./grid { Square }
+import ./plan
 
 // The plan of a new design after Space, which has an upright wall at C2.
 pub const first_plan_with_wall = """
@@ -17,6 +18,11 @@ pub const first_plan_with_wall = """
   # # # # # # # # #
 
   """
+
+// The field with these rows of a plan, such as "#|#\n\n# .".
+pub fn field_of(rows: Str) -> Field { plan.parse("Knotwork plan\n{rows}").field }
+
+pub fn rows_of(field: Field) -> Text { plan.write(field, :off).lines()[1..].join("\n") }
 
 type Coordinate = i32 where -2 <= it <= 5
 

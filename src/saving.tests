@@ -3,8 +3,7 @@ import sim
 import system { FakeDisk }
 import tasks
 import ./field { Field }
-import ./guide
-import ./picture
+import ./folders { files_for }
 import ./samples { Change, field_after }
 import ./twins { SampleSymmetry }
 
@@ -32,6 +31,10 @@ test "a save from a forgotten window doesn't destroy what another has saved" {
 
 fn has_file_with(text: Str) -> Bool {
   io.list_names("card").any(name => io.read_text("card/{name}") == text)
+}
+
+fn expect_files_for(state: App) {
+  for name, text in files_for(state.plan()) { expect io.read_text("card/{name}") == text }
 }
 
 type Window = Int where 0 <= it <= 2
@@ -82,9 +85,7 @@ test "sittings that save at once leave one knot's three files, and lose no plan"
   }))
 
   expect outcomes.all(is_saved => is_saved)
-  opened = new_sitting()
-  expect io.read_text("card/knot-drawing.txt") == picture.drawing(opened.field())
-  expect io.read_text("card/knot-guide.txt") == guide.write(opened.design.woven, opened.symmetry())
+  expect_files_for(new_sitting())
   expect sittings.all(state => has_file_with(plan_of(state)))
 }
 
@@ -113,32 +114,23 @@ fn Leftover.contents(self, current: Str, earlier: Str) -> List<u8>? {
 
 const stems = ["knot-plan", "knot-drawing", "knot-guide"]
 
-// What those three files should hold.
-fn texts_for(state: App) -> [Text; 3] {
-  [
-    plan_of(state),
-    picture.drawing(state.field()),
-    guide.write(state.design.woven, state.symmetry()),
-  ]
-}
-
 // Fills the folder, and returns the drawing and the guide by their stems, unless they can be made
 // again from the plan that's there or from the current knot.
 fn leave_files(leftovers: [Leftover; 3], current: App, earlier: App) -> Map<Text, List<u8>> {
-  (current_texts, earlier_texts) = (texts_for(current), texts_for(earlier))
+  (current_files, earlier_files) = (files_for(current.plan()), files_for(earlier.plan()))
   for index, stem in stems {
-    contents = leftovers[index].contents(current_texts[index], earlier_texts[index]) else continue
-    Fs.write_file("card/{stem}.txt", contents)
+    name = "{stem}.txt"
+    contents = leftovers[index].contents(current_files[name], earlier_files[name]) else continue
+    Fs.write_file("card/{name}", contents)
   }
 
-  found_texts = texts_for(new_sitting()) catch _ { current_texts }
+  found_files = files_for(new_sitting().plan()) catch _ { current_files }
   var irreplaceable = Map<Text, List<u8>>()
-  for index in 1..3 {
-    contents = Fs.files.get("card/{stems[index]}.txt") else continue
-    is_found = Fs.files.has("card/knot-plan.txt") and contents == found_texts[index].bytes
-    if not is_found and contents != current_texts[index].bytes {
-      irreplaceable[stems[index]] = contents
-    }
+  for stem in stems[1..] {
+    name = "{stem}.txt"
+    contents = Fs.files.get("card/{name}") else continue
+    is_found = Fs.files.has("card/knot-plan.txt") and contents == found_files[name].bytes
+    if not is_found and contents != current_files[name].bytes { irreplaceable[stem] = contents }
   }
 
   irreplaceable
@@ -168,7 +160,7 @@ test "a save copies just the drawing or guide that can't be made again, and name
   }
 
   expect Fs.files.filter((path, _) => path.contains("-old")) == expected
-  for index, text in texts_for(state) { expect io.read_text("card/{stems[index]}.txt") == text }
+  expect_files_for(state)
 }
 
 test "whatever fails in a save, it erases no drawing or guide that can't be made again" {

@@ -1,50 +1,37 @@
 import sim
 import system { FakeDisk }
 import tasks
-import ./field { Field }
+import ./folders { files_for, save_in }
 
 with Fs, Disk, FileInfo, FileControl = FakeDisk.new()
 
-fn plain(field: Field) -> Plan { Plan { field, symmetry: :off } }
+fn border(columns: i32, rows: i32) -> Plan {
+  Plan { field: Field.border(columns, rows, 1), symmetry: :off }
+}
 
-// Returns the names of the copies that the save made.
-fn save_card(field: Field, known: Plan?) -> List<Text> {
-  var kept = List<Kept>()
-  save("card", Weave.of(field), :off, known, edit kept)
-  kept.map(file => file.name)
+// The names of the files that hold what they should for this knot.
+fn names_saved_for(knot: Plan) -> List<Text> {
+  files = files_for(knot)
+  files.keys().filter(name => io.read_text("card/{name}") == files[name])
 }
 
 test "whatever fails in a save, the old design or the new one opens" {
-  (earlier, later) = (Field.border(2, 2, 1), Field.border(3, 3, 1))
-  _ = save_card(earlier, none)
+  (earlier, later) = (border(2, 2), border(3, 3))
+  _ = save_in("card", earlier, none)
   simulate(() => sim.with_crashes(() => {
-    _ = save_card(later, plain(earlier)) catch _ { [] }
+    _ = save_in("card", later, earlier) catch _ { [] }
   }))
 
   Disk.restart(Sim.below(9))
   opened = load("card")
-  expect opened == plain(earlier) or opened == plain(later)
-}
-
-// What each file should hold for this knot.
-fn files_for(field: Field) -> Map<Text, Text> {
-  var files = Map<Text, Text>()
-  files["knot-plan.txt"] = plan.write(field, :off)
-  files["knot-drawing.txt"] = picture.drawing(field)
-  files["knot-guide.txt"] = guide.write(Weave.of(field), :off)
-  files
-}
-
-fn names_saved_for(field: Field) -> List<Text> {
-  files = files_for(field)
-  files.keys().filter(name => io.read_text("card/{name}") == files[name])
+  expect opened == earlier or opened == later
 }
 
 test "a save that succeeds has replaced all three files, and one that fails tears none" {
-  (earlier, later) = (Field.border(2, 2, 1), Field.border(3, 3, 1))
-  _ = save_card(earlier, none)
+  (earlier, later) = (border(2, 2), border(3, 3))
+  _ = save_in("card", earlier, none)
   has_succeeded = simulate(() => sim.with_crashes(() => {
-    _ = save_card(later, plain(earlier)) catch _ { return false }
+    _ = save_in("card", later, earlier) catch _ { return false }
     true
   }))
 
@@ -57,7 +44,7 @@ test "a save that succeeds has replaced all three files, and one that fails tear
 
 test "a save fails if any one file can't be written" {
   io.make_folders("card/knot-{each("plan", "drawing", "guide")}.txt")
-  expect save_card(Field.border(2, 2, 1), none) fails io.Error { .. }
+  expect save_in("card", border(2, 2), none) fails io.Error { .. }
 }
 
 test "a plan that can't be read isn't taken for a missing one" {
@@ -67,42 +54,41 @@ test "a plan that can't be read isn't taken for a missing one" {
 }
 
 test "two sittings that save at once tear no file" {
-  fields = [Field.border(2, 2, 1), Field.border(3, 3, 1)]
-  _ = simulate(only: [], () => tasks.map(fields, field => save_card(field, none)))
-  expect fields.sum(field => names_saved_for(field).size) == 3
+  knots = [border(2, 2), border(3, 3)]
+  _ = simulate(only: [], () => tasks.map(knots, knot => save_in("card", knot, none)))
+  expect knots.sum(knot => names_saved_for(knot).size) == 3
 }
 
 test "whatever fails in a save, another sitting's plan is still there" {
-  (theirs, mine) = (Field.border(2, 2, 1), Field.border(3, 3, 1))
-  _ = save_card(theirs, none)
+  (theirs, mine) = (border(2, 2), border(3, 3))
+  _ = save_in("card", theirs, none)
   simulate(() => sim.with_crashes(() => {
-    _ = save_card(mine, plain(Field.new())) catch _ { [] }
+    _ = save_in("card", mine, border(0, 0)) catch _ { [] }
   }))
 
   Disk.restart(Sim.below(9))
-  expect load("card") == plain(theirs)
-    or io.read_text("card/knot-replaced.txt") == plan.write(theirs, :off)
+  expect load("card") == theirs or io.read_text("card/knot-replaced.txt") == theirs.text()
 }
 
 test "a plan that was damaged during the sitting is set aside as it is" {
-  field = Field.border(2, 2, 1)
+  knot = border(2, 2)
   damaged: List<u8> = each(copy "Knotwork plan\n#?#\n".bytes, [0xff])
   Fs.write_file("card/knot-plan.txt", damaged)
-  expect save_card(field, plain(field)) == ["knot-replaced.txt"]
+  expect save_in("card", knot, knot) == ["knot-replaced.txt"]
   expect io.read("card/knot-replaced.txt") == damaged
   expect plans_set_aside("card") == ["knot-replaced.txt"]
 }
 
 test "nothing is set aside for the plan that was opened or is being saved, however it's spaced" {
   Fs.write_file("card/knot-plan.txt", "Knotwork plan\r\n. # #  \r\n\r\n")
-  (pair, other) = (Field.border(2, 1, 1), Field.border(3, 3, 1))
+  (pair, other) = (border(2, 1), border(3, 3))
   (current, known) = each((other, pair), (pair, other))
-  expect save_card(current, plain(known)).is_empty() and plans_set_aside("card").is_empty()
+  expect save_in("card", current, known).is_empty() and plans_set_aside("card").is_empty()
 }
 
 test "a save gives up if another never finishes, and changes nothing" {
   io.make_folders("card")
   _lock = io.lock("card/")
-  expect save_card(Field.new(), none) fails io.Error { reason: :busy, .. }
+  expect save_in("card", border(0, 0), none) fails io.Error { reason: :busy, .. }
   expect io.list_names("card").is_empty()
 }

@@ -1,15 +1,11 @@
-import ./plan
 import ./repeats { Repeat }
-import ./samples { Change, field_after }
+import ./samples { Change, field_after, field_of, rows_of }
 import ./twins { SampleSymmetry, plain_odd_sets, sheet_of }
 
 // In a sample field, or just outside it.
 type Nearby = i32 where -3 <= it <= 6
 
-fn rows_after(rows: Str, stretch: Stretch) -> Text {
-  field = stretch.applied_to(plan.parse("Knotwork plan\n{rows}").field)
-  plan.write(field, :off).lines()[1..].join("\n")
-}
+fn rows_after(rows: Str, stretch: Stretch) -> Text { rows_of(stretch.applied_to(field_of(rows))) }
 
 test "a line's own walls are copied, and those on its far side move over" {
   (rows, square) = ("#|#|#\n  - |\n. #-#", Square { column: 1, row: 0 })

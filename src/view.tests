@@ -5,6 +5,7 @@ import ./field { Field }
 import ./grid { Point, Square, Stitch }
 import ./plan
 import ./reading { cells_of }
+import ./samples { field_of, rows_of }
 import ./symmetry { Symmetry }
 
 type Sitting { state: App, session: ui.Session }
@@ -14,7 +15,7 @@ fn Sitting.new(size: (Int, Int) = (80, 24)) -> Sitting {
 }
 
 fn Sitting.of(rows: Str) -> Sitting {
-  Sitting { ..Sitting.new(), state: App.new(plan.parse("Knotwork plan\n{rows}").field, :no_color) }
+  Sitting { ..Sitting.new(), state: App.new(field_of(rows), :no_color) }
 }
 
 fn Sitting.frame_after(edit self, keys: Str) -> tui.Frame {
@@ -25,7 +26,7 @@ fn Sitting.frame_after(edit self, keys: Str) -> tui.Frame {
 // Returns the text on the screen after these keys.
 fn Sitting.press(edit self, keys: Str) -> Text { @frame_after(keys).text() }
 
-fn Sitting.rows(self) -> Text { plan.write(@state.field(), :off).lines()[1..].join("\n") }
+fn Sitting.rows(self) -> Text { rows_of(@state.field()) }
 
 test "the first border is shown whole" {
   var sitting = Sitting.new()
@@ -155,7 +156,7 @@ test "the colors settle within a second of a join, and then nothing is redrawn" 
 
 test "colors stop repeating as soon as there are enough for the loops" {
   (palette, count) = each((ColorSupport.ansi16, 12), (:ansi256, 186))
-  var state = App.new(plan.parse("Knotwork plan\n#{"|#".repeat(count + 10)}").field, palette)
+  var state = App.new(field_of("#{"|#".repeat(count + 10)}"), palette)
   while state.design.loop_count() > count { state.join() }
   shown = state.design.inks.map(ink => {
     tui.format_runs([Run { text: "█", style: Style { color: inks.color(ink, palette) } }], palette)
