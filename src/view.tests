@@ -1,32 +1,11 @@
-// A Session runs the view with no terminal.
 import colors { ColorSupport }
 import ./design { Design }
 import ./field { Field }
 import ./grid { Point, Square, Stitch }
-import ./plan
 import ./reading { cells_of }
-import ./samples { field_of, rows_of }
+import ./samples { field_of }
+import ./sittings { Sitting }
 import ./symmetry { Symmetry }
-
-type Sitting { state: App, session: ui.Session }
-
-fn Sitting.new(size: (Int, Int) = (80, 24)) -> Sitting {
-  Sitting { state: App.new(app.first_field(), :no_color), session: ui.Session.new(size) }
-}
-
-fn Sitting.of(rows: Str) -> Sitting {
-  Sitting { ..Sitting.new(), state: App.new(field_of(rows), :no_color) }
-}
-
-fn Sitting.frame_after(edit self, keys: Str) -> tui.Frame {
-  @session.send_keys(keys, uses_alt: false)
-  @session.render((edit provider) => with ui.View = edit provider { show(edit @state) })
-}
-
-// Returns the text on the screen after these keys.
-fn Sitting.press(edit self, keys: Str) -> Text { @frame_after(keys).text() }
-
-fn Sitting.rows(self) -> Text { rows_of(@state.field()) }
 
 test "the first border is shown whole" {
   var sitting = Sitting.new()
@@ -55,7 +34,7 @@ test "Space does nothing at a corner or an edge" {
 }
 
 test "the screen follows the cursor, whatever its size" {
-  var sitting = Sitting.new(each((80, 24), (31, 9), (2, 4)))
+  var sitting = Sitting.new(size: each((80, 24), (31, 9), (2, 4)))
   expect sitting.press(each("h", "j", "k", "l").repeat(30)).contains("[]")
 }
 
@@ -104,7 +83,7 @@ test "a space is cut out for the words" {
 
 test "after any keys, hints join loops and everything can be undone" (choices: List<u8>) {
   set_time_limit(120s)
-  var sitting = Sitting.new((40, 8))
+  var sitting = Sitting.new(size: (40, 8))
   keys = "hjkl   \t\t\r\rpxurttcwd".char_list()
   for choice in choices {
     key = keys[choice % keys.size]
@@ -143,7 +122,7 @@ test "the help fits the screen, and holds back other keys" {
 }
 
 test "the colors settle within a second of a join, and then nothing is redrawn" {
-  var sitting = Sitting.new((40, 8))
+  var sitting = Sitting.new(size: (40, 8))
   _ = sitting.press("\r")
   expect sitting.state.flow.is_running()
   for _ in 0..25 {
@@ -166,8 +145,7 @@ test "colors stop repeating as soon as there are enough for the loops" {
 }
 
 test "once the colors settle, the title and the knot both show one for each loop" {
-  var sitting = Sitting.new()
-  sitting.state = App.new(app.first_field(), each(ColorSupport.ansi16, :true_color))
+  var sitting = Sitting.new(palette: each(ColorSupport.ansi16, :true_color))
   (keys, count) = each(("", 4), ("\r", 3), ("\r\r\rz", 2), ("\r\r\ruz", 3), ("\rur", 3))
   _ = sitting.press(keys)
   while sitting.state.flow.is_running() { sitting.state.flow.advance() }
@@ -191,7 +169,7 @@ fn is_shadow(shown: Design, color: tui.Color) -> Bool {
 }
 
 test "a join's old color is still on the ribbon at first" {
-  var sitting = Sitting { ..Sitting.new(), state: App.new(app.first_field(), :ansi16) }
+  var sitting = Sitting.new(palette: :ansi16)
   shown = cells_of(sitting.frame_after("\r")).map((_, cell) => cell.style.color)
   expect Set.of(shown.filter(color => color is not :usual)).size == 4
 }
@@ -227,20 +205,12 @@ test "the reason for a failed save is shown, though the folder's name is long" {
 }
 
 test "a notice is shown whole on a narrow screen too, until the next key" {
-  var sitting = Sitting.new((each(30, 80), 24))
+  var sitting = Sitting.new(size: (each(30, 80), 24))
   words = List.filled_by(40, number => "word{number}.")
   sitting.state.notice = words.join(" ")
   screen = sitting.press("")
   expect words.all(word => screen.contains(word)) and screen.contains("Arrows move")
   expect not sitting.press("m").contains("word")
-}
-
-// Moves to a place by the name that the guide gives it on the first border, and presses these keys.
-fn Sitting.press_at(edit self, name: Str, keys: Str) -> Text {
-  row = name[1..].to_int() else panic("that isn't a place")
-  (right, down) = (Int(name[0] - 'A') - @state.cursor.x, row - 1 - @state.cursor.y)
-  across = (if right < 0 { "h" } else { "l" }).repeat(right.abs())
-  @press(across + (if down < 0 { "k" } else { "j" }).repeat(down.abs()) + keys)
 }
 
 test "t steps through the symmetries, which the title names near and far" {
@@ -273,16 +243,6 @@ test "the middle stays until symmetry is off again, and choosing one isn't a ste
   _ = sitting.press("ttr")
   expect sitting.state.symmetry() == :mirror(Point { x: 9, y: 5 })
   expect sitting.state.field().is_painted(sitting.state.cursor)
-}
-
-// The walls in reading order, by their names on the first border, as in "C2| D3-".
-fn Sitting.walls(self) -> Text {
-  walls = @state.field().walls
-  names = walls.keys().sorted_by(at => (at.y, at.x)).map(at => {
-    "{Char(u8(at.x) + 'A')}{at.y + 1}{if walls[at] is :upright { "|" } else { "-" }}"
-  })
-
-  names.join(" ")
 }
 
 test "four-way, Space places four walls, turns them and takes them away" {
@@ -387,12 +347,6 @@ test "twins and odd sets are marked just while walls and hints are" {
   (keys, is_marked) = each(("t", true), ("tm", false), ("tz", false), ("tttt", false))
   screen = sitting.press(" {keys}")
   for mark in ["(", ")", "┏", "┛"] { expect screen.contains(mark) == is_marked }
-}
-
-// The columns and rows of the smallest rectangle around the paint.
-fn Sitting.size(self) -> (Int, Int) {
-  (first, last) = @state.field().corners() else panic("nothing is painted")
-  ((last.x - first.x) / 2, (last.y - first.y) / 2)
 }
 
 test "w and d make room for the words" {
@@ -525,15 +479,6 @@ test "a loop that w or d only moves keeps its color, from the first frame" {
   }
 }
 
-fn Sitting.reopened(self, size: (Int, Int) = (80, 24)) -> Sitting {
-  saved = plan.parse(@state.plan().text())
-  Sitting { state: App.new(saved.field, :no_color), session: ui.Session.new(size) }
-}
-
-fn Sitting.join_all(edit self) {
-  while @state.design.loop_count() > 1 { _ = @press("\r") }
-}
-
 test "a finished frame opens on B2, with its top left corner in view" {
   var sitting = Sitting.new()
   _ = sitting.press_at("J6", "w".repeat(11) + "d".repeat(9))
@@ -566,7 +511,7 @@ test "a design with no <> opens on its first square, with all of that in view" (
   // These squares share no side, so each is a ring.
   var field = Field.new()
   for (column, row) in others + [first] { field.paint(Square { column: 2 * column, row: 2 * row }) }
-  var sitting = Sitting { state: App.new(field, :no_color), session: ui.Session.new(size) }
+  var sitting = Sitting.new(field, size)
   if notice { sitting.state.notice = "One\ntwo\nsix" }
   screen = sitting.press("")
 
