@@ -259,7 +259,7 @@ test "the history of a large panel doesn't hold the whole panel for every step" 
   expect is_restored
 }
 
-test "nor does it hold all the walls that w or d moves" {
+test "the history doesn't hold all the walls that w or d moves" {
   set_time_limit(120s)
   axis = each(Axis.all)
   is_restored = tasks.isolated(limits: tasks.Limits { memory: 4 << 20 }, () => {

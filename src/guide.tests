@@ -204,7 +204,7 @@ test "the routes, the chart and the drawing agree at every junction" (changes: L
   expect_guide_fits(field_after(changes))
 }
 
-test "they agree on cards that need longer letters and numbers" {
+test "the routes, the chart and the drawing agree on cards that need longer letters and numbers" {
   (columns, rows) = each((30, 20), (360, 2), (3, 60))
   field = card(i32(columns), i32(rows))
   expect_guide_fits(field)

@@ -12,7 +12,9 @@ test "a plan gives the squares and the walls" {
   expect write(field, :off) == sample
 }
 
-test "an empty field has a plan too" { expect parse(write(Field.new(), :off)).field == Field.new() }
+test "an empty field's plan opens as an empty field" {
+  expect parse(write(Field.new(), :off)).field == Field.new()
+}
 
 test "a mistake is reported with its place" {
   expect parse("") fails :no_heading
@@ -43,7 +45,9 @@ test "each square and wall comes back in its place" (changes: List<Change>) {
   expect_exact_round_trip(field_after(changes))
 }
 
-test "so do those of a whole card" { expect_exact_round_trip(card(140, 90)) }
+test "each square and wall of a whole card comes back in its place" {
+  expect_exact_round_trip(card(140, 90))
+}
 
 test "a plan with one wrong mark is refused at that mark, or read as it's written" {
   (line, column, mark) = (each(1..=3), each(0..5), each("#", "|", "-", "?"))

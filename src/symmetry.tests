@@ -27,7 +27,7 @@ test "the odd sets agree with a plain model" (changes: List<Change>, sample: Sam
   expect symmetry.odd_sets(field) == plain_odd_sets(symmetry, sheet_of(field))
 }
 
-test "a copy has no odd set, and keeps the first places' paint" (
+test "a field that is made symmetric has no odd set, and keeps the first places' paint" (
   changes: List<Change>,
   sample: SampleSymmetry,
 ) {

@@ -49,7 +49,7 @@ test "a plain panel has as many loops as the greatest common divisor of its side
   expect Weave.of(Field.border(i32(columns), i32(rows), 8)).loops.size == columns.gcd(rows)
 }
 
-test "the count matches a model" (changes: List<Change>) {
+test "the loop count matches a model" (changes: List<Change>) {
   field = field_after(changes)
   expect Weave.of(field).loops.size == model_count(field)
 }
