@@ -24,7 +24,7 @@ These are the ones that neither SPEC.md nor README.md gives.
 - No wall can join patches of paint that share no side, so the title then asks for a bridge.
 - At a crossing, Enter places the wall that lies along the side of the squares. Where two loops meet at a wall, it takes that away.
 - After a change, the longest loops keep colors that they had. Colors aren't saved, and the guide numbers the loops in reading order.
-- 256 colors serve 186 loops, and full color serves 512,000. Without color, gaps still show over and under.
+- A terminal with 256 colors has enough for 186 loops, and one with full color for 512,000. Without color, gaps still show over and under.
 - Zoomed out, walls, hints and marks aren't drawn, but every key still works.
 - A design opens with the cursor on its first `<>`. With none, it's in the middle of the first painted square, and until the first key the screen scrolls just enough to show all of that square.
 

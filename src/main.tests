@@ -204,6 +204,17 @@ test "a knot is saved, and opens again" {
   expect io.read_text("knot/knot-plan.txt") == figure_of_eight
 }
 
+test "README.md's first card is one strand, with room for a name" {
+  run_as_written()
+  Env.arguments = ["easter"]
+  (down, right) = ("\x1b[B", "\x1b[C")
+  expect run_with("{down.repeat(4)}{right.repeat(3)}wd{"\r".repeat(6)}sq") == 0
+  expect io.read_text("easter/knot-plan.txt").count("# # . . . . . . # #") == 2
+  text = io.read_text("easter/knot-guide.txt")
+  expect text.contains("10 by 6 squares, 1 loop, 69 crossings.")
+  expect text.contains("turn B1    turn C2    over B3")
+}
+
 test "a design in a named folder is opened and saved there" {
   run_as_written()
   Env.arguments = ["easter"]
